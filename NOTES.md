@@ -1,0 +1,17 @@
+# Notes
+
+## Open questions
+- **Does a condition inside a branch apply in worlds that take the other branch?** Here it does. Otherwise, cutting the tail off a rainy day's travel time would exclude only rainy worlds, and so quietly make rain less likely.
+- **How sure is "settled"?** The spec gives no figure. The caller chooses a risk of a wrong yes or no, which is 1% by default.
+- **What about a world in which the formula has no value,** such as 0 / 0? The question fails, since leaving that world out would bias the answer.
+
+## Rules that must always hold
+1. An input takes one value in each world, however often I use it. So any finite value minus itself is exactly zero.
+2. A world that violates a condition never affects my answer, and every world that's drawn is counted, as kept or as excluded.
+3. A yes or a no is wrong no more often than the risk that I chose.
+4. A question draws no more worlds than my budget, and stops at the first stage that settles it. If none does, the answer is undecided.
+5. Percentiles and histograms describe exactly the worlds that were kept. None is lost, counted twice or made up.
+6. Each input follows the distribution that I gave it, independently of the others.
+7. The same question with the same seed gets the same answer.
+
+## Other rules
