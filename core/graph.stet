@@ -1,0 +1,53 @@
+// The expression graph. A node never changes, and is shared by all the formulas that use it.
+
+import sha256 { Sha256 }
+import ./distribution { Distribution }
+import ./operation { Binary, Unary }
+
+pub data Input { name: Text, distribution: Distribution }
+
+// One operation, which refers to each of its operands by a Link.
+pub type Term<Link: Owned> =
+  | constant(F64)
+  | input(Frozen<Input>)
+  | unary(Unary, Link)
+  | binary(Binary, Link, Link)
+
+// A hash of a node and of all that's below it. Values have no addresses to compare, so this is how
+// a shared node is recognized without walking it again. A collision would give a wrong answer,
+// which is why the hash is a strong one.
+pub type Fingerprint = [u8; 32]
+
+pub type Node { pub readonly term: Term<Frozen<Node>>, pub readonly fingerprint: Fingerprint }
+
+pub fn node(take term: Term<Frozen<Node>>) -> Frozen<Node> {
+  var hash = Sha256.new()
+  match term {
+    :constant(value) => hash.add("constant {value.bits()};")
+    :input(input) => hash.add("input {input.distribution};{input.name}")
+    :unary(operation, _) => hash.add("unary {operation.name};")
+    :binary(operation, _, _) => hash.add("binary {operation.name};")
+  }
+
+  for operand in term.operands() { hash.add(operand.fingerprint) }
+
+  Frozen.of(Node { term, fingerprint: hash.digest() })
+}
+
+pub fn Term.operands<Link: Owned + Copy>(self) -> List<Link> {
+  match self {
+    :constant(_) | :input(_) => []
+    :unary(_, a) => [a]
+    :binary(_, a, b) => [a, b]
+  }
+}
+
+// Returns the same operation, with each of its links replaced.
+pub fn Term.relinked<Link: Owned, Other: Owned>(self, relink: fn(Link) -> Other) -> Term<Other> {
+  match self {
+    :constant(value) => :constant(value)
+    :input(input) => :input(input)
+    :unary(operation, a) => :unary(operation, relink(a))
+    :binary(operation, a, b) => :binary(operation, relink(a), relink(b))
+  }
+}

@@ -1,0 +1,77 @@
+// Draws worlds, and works out a formula's value in each.
+//
+// Worlds are drawn a batch at a time, and each step of the plan fills a column with its values in
+// that batch. An input has one step, so everything that uses it reads the same column.
+
+import random
+import sha256
+import ./graph { Node }
+import ./plan { Plan, Step }
+import ./problem { Problem }
+
+// Changing this changes the worlds that a seed gives.
+pub const batch_size = 64
+
+pub type BatchCount = Int where 1 <= it <= batch_size
+
+type Column = [F64; batch_size]
+
+pub type Worlds {
+  plan: Plan,
+  input_seeds: List<u64>,  // These and the columns have the same positions as the steps.
+  columns: List<Column>,
+}
+
+pub fn Worlds.new(formula: Frozen<Node>, seed: Int) -> Worlds fails Problem {
+  plan = Plan.new(formula)
+  input_seeds = plan.steps.map(step => input_seed(step, seed))
+  columns = List.filled(plan.steps.size, [0.0; batch_size])
+  Worlds { plan, input_seeds, columns }
+}
+
+// An input's random numbers depend on its name, and not on its place in a formula. So it has the
+// same value in a world whichever formula asks.
+fn input_seed(step: Step, seed: Int) -> u64 {
+  if step is :input(input) { sha256.sha256("{seed};{input.name}").load_le64(0) } else { 0 }
+}
+
+// Draws the first `count` worlds of a batch, and returns the formula's value in each.
+pub fn Worlds.draw(edit self, batch: Int, count: BatchCount) -> List<F64> fails Problem {
+  @evaluate(batch, count)
+
+  var values = List<F64>()
+  values.reserve(count)
+  for world in 0..count {
+    value = @columns[@columns.size - 1][world]
+    if value.is_nan() { fail :undefined_in_world(batch * batch_size + world) }
+    values.push(value)
+  }
+
+  values
+}
+
+fn Worlds.evaluate(edit self, batch: Int, count: BatchCount) {
+  for at, step in @plan.steps {
+    fill(edit @columns[at][..count], step, @columns[..at], @input_seeds[at], batch)
+  }
+}
+
+fn fill(edit values: [F64], step: Step, earlier: [Column], seed: u64, batch: Int) {
+  require values.size <= batch_size
+
+  match step {
+    :constant(value) => values.fill(value)
+    :input(input) => {
+      var rng = random.stream(seed, batch)
+      input.distribution.fill(edit values, edit rng)
+    }
+    :unary(operation, a) => {
+      for world in 0..values.size { values[world] = operation.apply(earlier[a][world]) }
+    }
+    :binary(operation, a, b) => {
+      for world in 0..values.size {
+        values[world] = operation.apply(earlier[a][world], earlier[b][world])
+      }
+    }
+  }
+}
