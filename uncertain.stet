@@ -5,7 +5,7 @@
 
 pub module
 
-import ./core/distribution { Distribution, Range }
+import ./core/distribution { Bell, Distribution, Range, Triangle }
 import ./core/graph { Input, Node }
 import ./core/operation { Binary, Unary }
 import ./core/problem
@@ -41,6 +41,27 @@ pub fn exactly(value: F64) -> Quantity { Quantity { node: graph.node(:constant(v
 // An input that's equally likely to be anywhere from low to high.
 pub fn uniform(name: Str, low: F64, high: F64) -> Quantity fails Problem {
   Quantity { node: input(name, :uniform(Range { low, high })) }
+}
+
+// An input that's always from low to high, and more often near its likeliest value.
+pub fn triangular(name: Str, low: F64, likeliest: F64, high: F64) -> Quantity fails Problem {
+  Quantity { node: input(name, :triangular(Triangle { range: Range { low, high }, likeliest })) }
+}
+
+// An input on a bell curve, with this mean and standard deviation.
+pub fn normal(name: Str, mean: F64, deviation: F64) -> Quantity fails Problem {
+  Quantity { node: input(name, :normal(Bell { mean, deviation })) }
+}
+
+// An input that's from low to high nine times in ten. It's log-normal, so like most costs and
+// durations it's never negative, and can overrun by more than it can fall short.
+pub fn roughly(name: Str, low: F64, high: F64) -> Quantity fails Problem {
+  Quantity { node: input(name, :log_normal(Range { low, high })) }
+}
+
+// An input that's equally likely to be each item of a list, such as past measurements.
+pub fn one_of(name: Str, values: [F64]) -> Quantity fails Problem {
+  Quantity { node: input(name, :one_of(values)) }
 }
 
 fn input(name: Str, take shape: Distribution) -> Frozen<Node> fails Problem {

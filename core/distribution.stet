@@ -2,20 +2,50 @@
 
 import random { Rng }
 
-pub type Distribution = uniform(Range)
+// Nine tenths of a normal distribution lie within this many standard deviations of its mean.
+const ninety_percent_deviations = 1.6448536269514722
+
+pub type Distribution =
+  | uniform(Range)
+  | triangular(Triangle)
+  | normal(Bell)
+  | log_normal(Range)  // The range runs from the 5th percentile to the 95th.
+  | one_of(List<F64>)
 
 pub data Range { low: F64, high: F64 }
+pub data Triangle { range: Range, likeliest: F64 }
+pub data Bell { mean: F64, deviation: F64 }
 
 // Says what's wrong with the parameters, or returns none if values can be drawn.
 pub fn Distribution.flaw(self) -> Text? {
   match self {
     :uniform(range) => range.flaw()
+    :triangular(triangle) => triangle.flaw()
+    :normal(bell) => bell.flaw()
+    :log_normal(range) if range.low <= 0.0 => "its low must be above 0"
+    :log_normal(range) => range.flaw()
+    :one_of([]) => "it must have at least one value"
+    :one_of(choices) if choices.any(choice => not choice.is_finite()) => "its values must be finite"
+    :one_of(_) => none
   }
 }
 
 pub fn Distribution.fill(self, edit values: [F64], edit rng: Rng) {
   match self {
     :uniform(range) => for edit value in values { value = range.at(rng.float()) }
+    :triangular(triangle) => for edit value in values { value = triangle.quantile(rng.float()) }
+    :normal(bell) => for edit value in values { value = bell.at(rng.normal()) }
+    // A round trip through the logarithm would change a certain value's last digits.
+    :log_normal(range) if range.low == range.high => values.fill(range.low)
+    :log_normal(range) => {
+      bell = range.bell_of_logarithm()
+      for edit value in values { value = bell.at(rng.normal()).exp() }
+    }
+    :one_of(choices) => {
+      for edit value in values {
+        value = rng.choice(choices) else panic("an input has no flaw")
+      }
+    }
   }
 }
 
@@ -31,3 +61,41 @@ fn Range.at(self, fraction: F64) -> F64 {
   // The width may have been rounded up, which mustn't carry a point out of the range.
   min(@low + (@high - @low) * fraction, @high)
 }
+
+fn Range.bell_of_logarithm(self) -> Bell {
+  (low, high) = (@low.ln(), @high.ln())
+  Bell { mean: (low + high) / 2.0, deviation: (high - low) / (2.0 * ninety_percent_deviations) }
+}
+
+fn Triangle.flaw(self) -> Text? {
+  if @range.flaw() is some(reason) { return reason }
+  if not @range.low <= @likeliest <= @range.high {
+    return "its likeliest value must be in its range"
+  }
+
+  none
+}
+
+// Returns the point that has this share of the triangle's area to its left.
+fn Triangle.quantile(self, share: F64) -> F64 {
+  if @range.low == @range.high { return @likeliest }
+
+  peak = (@likeliest - @range.low) / (@range.high - @range.low)
+  if share < peak {
+    @range.at((share * peak).sqrt())
+  } else {
+    @range.at(1.0 - ((1.0 - share) * (1.0 - peak)).sqrt())
+  }
+}
+
+fn Bell.flaw(self) -> Text? {
+  if not @mean.is_finite() or not @deviation.is_finite() {
+    return "its mean and deviation must be finite"
+  }
+
+  if @deviation < 0.0 { return "its deviation must not be negative" }
+
+  none
+}
+
+fn Bell.at(self, deviations: F64) -> F64 { @mean + @deviation * deviations }

@@ -1,0 +1,112 @@
+import uncertain { Quantity, normal, one_of, roughly, triangular, uniform }
+
+// The Kolmogorov-Smirnov test, which a right distribution fails for one seed in a thousand.
+fn follows(quantity: Quantity, share_below: fn(F64) -> F64) -> Bool {
+  values = quantity.sample(40_000).values
+  for at, value in values {
+    gap = share_below(value) - F64(at) / F64(values.size)
+    if not gap.abs() < 1.95 / F64(values.size).sqrt() { return false }
+  }
+
+  true
+}
+
+fn bell_share_below(deviations: F64) -> F64 { (1.0 + (deviations / (2.0).sqrt()).erf()) / 2.0 }
+
+test "a uniform input is spread evenly" {
+  expect follows(uniform("x", -3, 5), x => (x + 3.0) / 8.0)
+  expect not follows(uniform("x", -3, 5.2), x => (x + 3.0) / 8.0)
+}
+
+test "a triangular input can peak anywhere in its range" {
+  expect follows(triangular("x", 0, 1, 1), x => x * x)
+  expect follows(triangular("x", 0, 0, 1), x => 1.0 - (1.0 - x).powi(2))
+  expect follows(triangular("x", 2, 4, 10), x => {
+    if x < 4.0 { (x - 2.0).powi(2) / 16.0 } else { 1.0 - (10.0 - x).powi(2) / 48.0 }
+  })
+}
+
+test "a normal input follows the bell curve" {
+  expect follows(normal("x", 30, 5), x => bell_share_below((x - 30.0) / 5.0))
+}
+
+test "a rough input is log-normal, and misses each end of its range one time in twenty" {
+  rough = roughly("x", 10, 1000)
+  expect follows(rough, x => bell_share_below((x.log10() - 2.0) * 1.645))
+  values = rough.sample(40_000).values
+  expect 1850 < values.count(x => x < 10.0) < 2150
+  expect 1850 < values.count(x => x > 1000.0) < 2150
+}
+
+test "each item of a list is equally likely" {
+  values = one_of("x", [7, 1, 7, 3]).sample(40_000).values
+  for (item, expected) in [(1.0, 10_000), (3.0, 10_000), (7.0, 20_000)] {
+    expect (values.count(x => x == item) - expected).abs() < 350
+  }
+}
+
+test "inputs with different names are independent" {
+  var total = normal("part 0", 0, 1)
+  for part in 1..25 { total = total.plus(normal("part {part}", 0, 1)) }
+  expect follows(total, x => bell_share_below(x / 5.0))
+  expect follows(uniform("a", 0, 1).max(uniform("b", 0, 1)), x => x * x)
+}
+
+test "an input with no spread is exact" {
+  inputs = [
+    uniform("x", 0.1, 0.1),
+    triangular("x", 0.1, 0.1, 0.1),
+    normal("x", 0.1, 0),
+    roughly("x", 0.1, 0.1),
+    one_of("x", [0.1]),
+  ]
+
+  for input in inputs { expect input.sample(100).values.all(x => x == 0.1) }
+}
+
+test "a bounded input stays in its range" (a: F64, b: F64, c: F64) {
+  [low, likeliest, high] = [a, b, c].sorted() else panic("there are three")
+  if not (high - low).is_finite() {
+    expect uniform("x", low, high) fails :bad_input(_)
+    expect triangular("x", low, likeliest, high) fails :bad_input(_)
+    return
+  }
+
+  for input in [uniform("x", low, high), triangular("x", low, likeliest, high)] {
+    expect input.sample(100).values.all(x => low <= x <= high)
+  }
+}
+
+test "impossible parameters are refused" {
+  expect uniform("x", 2, 1) fails :bad_input(_)
+  expect triangular("x", 1, 0, 2) fails :bad_input(_)
+  expect triangular("x", 1, 3, 2) fails :bad_input(_)
+  expect normal("x", 0, -1) fails :bad_input(_)
+  expect roughly("x", 0, 1) fails :bad_input(_)
+  expect roughly("x", 2, 1) fails :bad_input(_)
+  expect one_of("x", []) fails :bad_input(_)
+}
+
+test "parameters must be finite" {
+  bad = each(F64.nan(), F64.infinity(), -F64.infinity())
+  expect triangular("x", 0, bad, 1) fails :bad_input(_)
+  expect normal("x", bad, 1) fails :bad_input(_)
+  expect normal("x", 0, bad) fails :bad_input(_)
+  expect roughly("x", bad, 1) fails :bad_input(_)
+  expect roughly("x", 1, bad) fails :bad_input(_)
+  expect one_of("x", [1, bad]) fails :bad_input(_)
+}
+
+test "a refusal names the input, and says why" {
+  var message = ""
+  _ = uniform("rent", 2, 1) catch problem { message = "{problem}" }
+  expect message == `can't make the input "rent": its low must not be above its high`
+}
+
+test "inputs that share a name conflict if their kinds or any of their values differ" {
+  expect uniform("x", 1, 2).plus(roughly("x", 1, 2)).sample() fails :conflicting_inputs("x")
+
+  zeros = List.filled(5000, 0.0)
+  (a, b) = (one_of("x", zeros + [1.0] + zeros), one_of("x", zeros + [2.0] + zeros))
+  expect a.plus(b).sample() fails :conflicting_inputs("x")
+}
