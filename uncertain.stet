@@ -18,6 +18,9 @@ pub type Samples = samples.Samples
 // A number that may differ from one world to the next. It's cheap to copy.
 pub type Quantity { node: Frozen<Node> }
 
+// Something that happens in some worlds and not in others. It's cheap to copy.
+pub type Event { node: Frozen<Node> }
+
 // Wherever an operation takes a Quantity, a plain number will do too.
 pub trait Operand { quantity(self) -> Quantity uses nothing }
 
@@ -64,6 +67,11 @@ pub fn one_of(name: Str, values: [F64]) -> Quantity fails Problem {
   Quantity { node: input(name, :one_of(values)) }
 }
 
+// An input that happens with this probability, from 0 to 1.
+pub fn chance(name: Str, probability: F64) -> Event fails Problem {
+  Event { node: input(name, :chance(probability)) }
+}
+
 fn input(name: Str, take shape: Distribution) -> Frozen<Node> fails Problem {
   if shape.flaw() is some(reason) { fail :bad_input(BadInput { name, reason }) }
 
@@ -94,6 +102,35 @@ fn Quantity.unary(self, operator: Unary) -> Quantity {
 
 fn Quantity.binary(self, operator: Binary, other: any Operand) -> Quantity {
   Quantity { node: graph.node(:binary(operator, @node, other.quantity().node)) }
+}
+
+// Comparisons
+
+pub fn Quantity.is_below(self, other: any Operand) -> Event { compare(:less, self, other) }
+pub fn Quantity.is_above(self, other: any Operand) -> Event { compare(:less, other, self) }
+pub fn Quantity.is_at_most(self, other: any Operand) -> Event { compare(:at_most, self, other) }
+pub fn Quantity.is_at_least(self, other: any Operand) -> Event { compare(:at_most, other, self) }
+pub fn Quantity.is_exactly(self, other: any Operand) -> Event { compare(:equal, self, other) }
+
+fn compare(operator: Binary, left: any Operand, right: any Operand) -> Event {
+  Event { node: left.quantity().binary(operator, right).node }
+}
+
+// Logic and branches
+
+pub fn Event.and_also(self, other: Event) -> Event {
+  Event { node: graph.node(:binary(:both, @node, other.node)) }
+}
+
+pub fn Event.or_else(self, other: Event) -> Event {
+  Event { node: graph.node(:binary(:either, @node, other.node)) }
+}
+
+pub fn Event.negated(self) -> Event { Event { node: graph.node(:unary(:opposite, @node)) } }
+
+// A quantity that's `if_so` in the worlds where this event happens, and `if_not` in the others.
+pub fn Event.choose(self, if_so: any Operand, if_not: any Operand) -> Quantity {
+  Quantity { node: graph.node(:branch(@node, if_so.quantity().node, if_not.quantity().node)) }
 }
 
 // Questions

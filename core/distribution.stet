@@ -1,6 +1,7 @@
 // The ways in which an input can be uncertain, and how to draw a value from each.
 
 import random { Rng }
+import ./operation { truth }
 
 // Nine tenths of a normal distribution lie within this many standard deviations of its mean.
 const ninety_percent_deviations = 1.6448536269514722
@@ -11,6 +12,7 @@ pub type Distribution =
   | normal(Bell)
   | log_normal(Range)  // The range runs from the 5th percentile to the 95th.
   | one_of(List<F64>)
+  | chance(F64)
 
 pub data Range { low: F64, high: F64 }
 pub data Triangle { range: Range, likeliest: F64 }
@@ -26,7 +28,8 @@ pub fn Distribution.flaw(self) -> Text? {
     :log_normal(range) => range.flaw()
     :one_of([]) => "it must have at least one value"
     :one_of(choices) if choices.any(choice => not choice.is_finite()) => "its values must be finite"
-    :one_of(_) => none
+    :chance(probability) if not 0.0 <= probability <= 1.0 => "its probability must be from 0 to 1"
+    :one_of(_) | :chance(_) => none
   }
 }
 
@@ -46,6 +49,7 @@ pub fn Distribution.fill(self, edit values: [F64], edit rng: Rng) {
         value = rng.choice(choices) else panic("an input has no flaw")
       }
     }
+    :chance(probability) => for edit value in values { value = truth(rng.chance(probability)) }
   }
 }
 

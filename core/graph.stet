@@ -12,6 +12,7 @@ pub type Term<Link: Owned> =
   | input(Frozen<Input>)
   | unary(Unary, Link)
   | binary(Binary, Link, Link)
+  | branch(Link, Link, Link)  // An event, the value if it happens, and the value if it doesn't.
 
 // A hash of a node and of all that's below it. Values have no addresses to compare, so this is how
 // a shared node is recognized without walking it again. A collision would give a wrong answer,
@@ -27,6 +28,7 @@ pub fn node(take term: Term<Frozen<Node>>) -> Frozen<Node> {
     :input(input) => hash.add("input {input.distribution};{input.name}")
     :unary(operation, _) => hash.add("unary {operation.name};")
     :binary(operation, _, _) => hash.add("binary {operation.name};")
+    :branch(_, _, _) => hash.add("branch;")
   }
 
   for operand in term.operands() { hash.add(operand.fingerprint) }
@@ -39,6 +41,7 @@ pub fn Term.operands<Link: Owned + Copy>(self) -> List<Link> {
     :constant(_) | :input(_) => []
     :unary(_, a) => [a]
     :binary(_, a, b) => [a, b]
+    :branch(test, a, b) => [test, a, b]
   }
 }
 
@@ -49,5 +52,6 @@ pub fn Term.relinked<Link: Owned, Other: Owned>(self, relink: fn(Link) -> Other)
     :input(input) => :input(input)
     :unary(operation, a) => :unary(operation, relink(a))
     :binary(operation, a, b) => :binary(operation, relink(a), relink(b))
+    :branch(test, a, b) => :branch(relink(test), relink(a), relink(b))
   }
 }

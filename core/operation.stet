@@ -1,10 +1,23 @@
 // What each operation does to its operands' values in one world.
 //
-// A NaN stands for a value that's undefined, as 0 / 0 is. Infinities are ordinary values.
+// A NaN stands for a value that's undefined, as 0 / 0 is. Infinities are ordinary values. An
+// event's value is 1 if it happens and 0 if it doesn't, and it can be undefined too.
 
-pub type Unary = negate | abs | sqrt | exp | ln | floor | ceil
+pub type Unary = negate | abs | sqrt | exp | ln | floor | ceil | opposite
 
-pub type Binary = add | subtract | multiply | divide | power | min | max
+pub type Binary =
+  | add
+  | subtract
+  | multiply
+  | divide
+  | power
+  | min
+  | max
+  | less
+  | at_most
+  | equal
+  | both
+  | either
 
 pub inline fn Unary.apply(self, a: F64) -> F64 {
   match self {
@@ -15,6 +28,7 @@ pub inline fn Unary.apply(self, a: F64) -> F64 {
     :ln => a.ln()
     :floor => a.floor()
     :ceil => a.ceil()
+    :opposite => 1.0 - a
   }
 }
 
@@ -29,7 +43,22 @@ pub inline fn Binary.apply(self, a: F64, b: F64) -> F64 {
     :power => if_defined(a, b, a.pow(b))  // By itself, pow turns NaN^0 and 1^NaN into 1.
     :min => min(a, b)
     :max => max(a, b)
+    :less => if_defined(a, b, truth(a < b))
+    :at_most => if_defined(a, b, truth(a <= b))
+    :equal => if_defined(a, b, truth(a == b))
+    // If one side settles these, it doesn't matter that the other is undefined.
+    :both => if a == 0.0 or b == 0.0 { 0.0 } else { if_defined(a, b, 1.0) }
+    :either => if a == 1.0 or b == 1.0 { 1.0 } else { if_defined(a, b, 0.0) }
   }
+}
+
+// The side that isn't taken may be undefined, so a branch can guard a division.
+pub fn branch(test: F64, if_so: F64, if_not: F64) -> F64 {
+  if test == 1.0 { if_so } else if test == 0.0 { if_not } else { F64.nan() }
+}
+
+pub fn truth(happens: Bool) -> F64 {
+  if happens { 1.0 } else { 0.0 }
 }
 
 fn if_defined(a: F64, b: F64, value: F64) -> F64 {

@@ -6,6 +6,7 @@
 import random
 import sha256
 import ./graph { Node }
+import ./operation { branch }
 import ./plan { Plan, Step }
 import ./problem { Problem }
 
@@ -71,6 +72,11 @@ fn fill(edit values: [F64], step: Step, earlier: [Column], seed: u64, batch: Int
     :binary(operation, a, b) => {
       for world in 0..values.size {
         values[world] = operation.apply(earlier[a][world], earlier[b][world])
+      }
+    }
+    :branch(test, a, b) => {
+      for world in 0..values.size {
+        values[world] = branch(earlier[test][world], earlier[a][world], earlier[b][world])
       }
     }
   }

@@ -1,8 +1,5 @@
-import uncertain { Quantity, exactly, uniform }
-
-fn is_always(quantity: Quantity, expected: F64) -> Bool {
-  quantity.sample(200).values.all(value => value == expected)
-}
+import uncertain { exactly, uniform }
+import ./helpers { is_always }
 
 test "each operation works on plain numbers" {
   six = exactly(6)
