@@ -133,9 +133,22 @@ pub fn Event.choose(self, if_so: any Operand, if_not: any Operand) -> Quantity {
   Quantity { node: graph.node(:branch(@node, if_so.quantity().node, if_not.quantity().node)) }
 }
 
+// Conditions
+
+// The same quantity, in only the worlds where the condition holds. The others are excluded from
+// every formula that's built on the result, even where it's in a branch that isn't taken.
+pub fn Quantity.given(self, condition: Event) -> Quantity {
+  Quantity { node: graph.node(:given(@node, condition.node)) }
+}
+
+// The same event, in only the worlds where the condition holds. See `Quantity.given`.
+pub fn Event.given(self, condition: Event) -> Event {
+  Event { node: graph.node(:given(@node, condition.node)) }
+}
+
 // Questions
 
-// Draws this many worlds, and returns the quantity's values in them.
+// Draws this many worlds, and returns the quantity's values in those that meet every condition.
 pub fn Quantity.sample(self, worlds: Int = 10_000, seed: Int = 0) -> Samples fails Problem {
   samples.draw(@node, worlds, seed)
 }

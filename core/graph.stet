@@ -13,6 +13,7 @@ pub type Term<Link: Owned> =
   | unary(Unary, Link)
   | binary(Binary, Link, Link)
   | branch(Link, Link, Link)  // An event, the value if it happens, and the value if it doesn't.
+  | given(Link, Link)         // A value, and an event that a world needs in order to be kept.
 
 // A hash of a node and of all that's below it. Values have no addresses to compare, so this is how
 // a shared node is recognized without walking it again. A collision would give a wrong answer,
@@ -29,6 +30,7 @@ pub fn node(take term: Term<Frozen<Node>>) -> Frozen<Node> {
     :unary(operation, _) => hash.add("unary {operation.name};")
     :binary(operation, _, _) => hash.add("binary {operation.name};")
     :branch(_, _, _) => hash.add("branch;")
+    :given(_, _) => hash.add("given;")
   }
 
   for operand in term.operands() { hash.add(operand.fingerprint) }
@@ -40,7 +42,7 @@ pub fn Term.operands<Link: Owned + Copy>(self) -> List<Link> {
   match self {
     :constant(_) | :input(_) => []
     :unary(_, a) => [a]
-    :binary(_, a, b) => [a, b]
+    :binary(_, a, b) | :given(a, b) => [a, b]
     :branch(test, a, b) => [test, a, b]
   }
 }
@@ -53,5 +55,6 @@ pub fn Term.relinked<Link: Owned, Other: Owned>(self, relink: fn(Link) -> Other)
     :unary(operation, a) => :unary(operation, relink(a))
     :binary(operation, a, b) => :binary(operation, relink(a), relink(b))
     :branch(test, a, b) => :branch(relink(test), relink(a), relink(b))
+    :given(a, condition) => :given(relink(a), relink(condition))
   }
 }

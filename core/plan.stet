@@ -6,14 +6,22 @@ import ./problem { Problem }
 // A step refers to its operands by their positions in the plan.
 pub type Step = Term<Size>
 
-// Each step comes after its operands, so the last one is the whole formula.
-pub type Plan { pub readonly steps: List<Step> }
+pub type Plan {
+  // Each step comes after its operands, so the last one is the whole formula.
+  pub readonly steps: List<Step>,
+  // The positions of the events that must all happen for a world to be kept.
+  pub readonly conditions: List<Size>,
+}
 
 pub fn Plan.new(root: Frozen<Node>) -> Plan fails Problem {
   steps = flatten(root)
   if repeated_name(steps) is some(name) { fail :conflicting_inputs(name) }
 
-  Plan { steps }
+  Plan { steps, conditions: steps.filter_map(condition_of) }
+}
+
+fn condition_of(step: Step) -> Size? {
+  if step is :given(_, condition) { condition } else { none }
 }
 
 // This keeps its own stack, since a total that's built in a loop is as deep as the loop is long.

@@ -4,6 +4,7 @@ pub type Problem =
   | conflicting_inputs(Text)  // One formula has two different inputs with this name.
   | bad_question(Text)        // This says what the question's arguments have to be.
   | undefined_in_world(Int)   // Worlds are numbered from 0.
+  | all_excluded(Int)         // A sample drew this many worlds, and each violated a condition.
 
 pub data BadInput { name: Text, reason: Text }
 
@@ -14,6 +15,7 @@ pub Problem is Shown {
       :conflicting_inputs(name) => "two different inputs are both named \"{name}\""
       :bad_question(reason) => reason
       :undefined_in_world(world) => "the formula has no value in world {world}, as after 0 / 0"
+      :all_excluded(count) => "every world violated a condition, out of {count} drawn"
     }
   }
 }

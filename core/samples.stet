@@ -6,7 +6,8 @@ import ./problem { Problem }
 import ./worlds { Worlds, batch_size }
 
 pub type Samples {
-  pub readonly values: List<F64>,  // There's one for each world, from lowest to highest.
+  pub readonly values: List<F64>,  // There's one for each kept world, from lowest to highest.
+  pub readonly excluded: Int,      // This many other worlds violated a condition.
 }
 
 pub fn draw(formula: Frozen<Node>, count: Int, seed: Int) -> Samples fails Problem {
@@ -17,6 +18,11 @@ pub fn draw(formula: Frozen<Node>, count: Int, seed: Int) -> Samples fails Probl
     values.append(source.draw(drawn / batch_size, min(batch_size, count - drawn)))
   }
 
+  if values.is_empty() { fail :all_excluded(count) }
+
   numbers.sort_floats(edit values)
-  Samples { values }
+  Samples { values, excluded: count - values.size }
 }
+
+// The number of worlds that met every condition.
+pub fn Samples.kept(self) -> Int { @values.size }

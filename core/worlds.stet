@@ -6,7 +6,7 @@
 import random
 import sha256
 import ./graph { Node }
-import ./operation { branch }
+import ./operation { Binary, branch, truth }
 import ./plan { Plan, Step }
 import ./problem { Problem }
 
@@ -36,19 +36,33 @@ fn input_seed(step: Step, seed: Int) -> u64 {
   if step is :input(input) { sha256.sha256("{seed};{input.name}").load_le64(0) } else { 0 }
 }
 
-// Draws the first `count` worlds of a batch, and returns the formula's value in each.
+// Draws the first `count` worlds of a batch, and returns the formula's value in each one that's
+// kept. The others violated a condition.
 pub fn Worlds.draw(edit self, batch: Int, count: BatchCount) -> List<F64> fails Problem {
   @evaluate(batch, count)
 
   var values = List<F64>()
   values.reserve(count)
   for world in 0..count {
+    conditions = @all_conditions(world)
+    if conditions == 0.0 { continue }
+
     value = @columns[@columns.size - 1][world]
-    if value.is_nan() { fail :undefined_in_world(batch * batch_size + world) }
+    if conditions.is_nan() or value.is_nan() {
+      fail :undefined_in_world(batch * batch_size + world)
+    }
+
     values.push(value)
   }
 
   values
+}
+
+// Returns the value of the event that every condition holds, in a world of the latest batch.
+fn Worlds.all_conditions(self, world: Size) -> F64 {
+  var all = truth(true)
+  for condition in @plan.conditions { all = Binary.both.apply(all, @columns[condition][world]) }
+  all
 }
 
 fn Worlds.evaluate(edit self, batch: Int, count: BatchCount) {
@@ -66,6 +80,7 @@ fn fill(edit values: [F64], step: Step, earlier: [Column], seed: u64, batch: Int
       var rng = random.stream(seed, batch)
       input.distribution.fill(edit values, edit rng)
     }
+    :given(a, _) => values.copy_from(earlier[a][..values.size])
     :unary(operation, a) => {
       for world in 0..values.size { values[world] = operation.apply(earlier[a][world]) }
     }
