@@ -26,3 +26,26 @@ pub fn draw(formula: Frozen<Node>, count: Int, seed: Int) -> Samples fails Probl
 
 // The number of worlds that met every condition.
 pub fn Samples.kept(self) -> Int { @values.size }
+
+// Returns the lowest value that at least this percent of the kept worlds don't exceed. It's always
+// one that a world had, since a point between two values may be impossible, as it is after a
+// branch.
+pub fn Samples.percentile(self, percent: F64) -> F64 fails Problem {
+  if not 0.0 <= percent <= 100.0 { fail :bad_question("a percentile must be from 0 to 100") }
+
+  @values[rank(percent, @values.size) - 1]
+}
+
+// Returns how many values, at least one, it takes to make up this percent of them all. It searches
+// because a product can round past a whole number: 1.1 percent of 3,000 would come to 34.
+fn rank(percent: F64, count: Size) -> Size {
+  require count >= 1
+
+  var low = 1, high = count
+  while low < high {
+    middle = (low + high) / 2
+    if 100.0 * F64(middle) / F64(count) >= percent { high = middle } else { low = middle + 1 }
+  }
+
+  low
+}
