@@ -7,6 +7,7 @@ pub module
 
 import ./core/distribution { Bell, Distribution, Range, Triangle }
 import ./core/graph { Input, Node }
+import ./core/histogram
 import ./core/operation { Binary, Unary }
 import ./core/problem
 import ./core/samples
@@ -14,6 +15,8 @@ import ./core/samples
 pub type Problem = problem.Problem
 pub type BadInput = problem.BadInput
 pub type Samples = samples.Samples
+pub type Histogram = histogram.Histogram
+pub type Bin = histogram.Bin
 
 // A number that may differ from one world to the next. It's cheap to copy.
 pub type Quantity { node: Frozen<Node> }

@@ -2,6 +2,7 @@
 
 import sorted/numbers
 import ./graph { Node }
+import ./histogram { Histogram, between, spanning }
 import ./problem { Problem }
 import ./worlds { Worlds, batch_size }
 
@@ -48,4 +49,25 @@ fn rank(percent: F64, count: Size) -> Size {
   }
 
   low
+}
+
+// Counts the kept worlds in equal bins, from the lowest finite value to the highest.
+pub fn Samples.histogram(self, bins: Int = 20) -> Histogram fails Problem {
+  check_bin_count(bins)
+  spanning(@values, bins)
+}
+
+// Counts the kept worlds in equal bins from low to high, which suits a quantity with a long tail.
+pub fn Samples.histogram_between(self, low: F64, high: F64, bins: Int = 20) -> Histogram
+    fails Problem {
+  check_bin_count(bins)
+  if not (low.is_finite() and high.is_finite() and low <= high) {
+    fail :bad_question("a histogram's ends must be finite, with the lower one first")
+  }
+
+  between(@values, low, high, bins)
+}
+
+fn check_bin_count(bins: Int) fails Problem {
+  if bins < 1 { fail :bad_question("a histogram must have at least 1 bin") }
 }

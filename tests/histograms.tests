@@ -1,0 +1,70 @@
+import uncertain { Bin, Histogram, Samples, exactly, one_of, uniform }
+
+type BinCount = Int where 1 <= it <= 40
+
+// Counts each part of the histogram again, the slow way.
+fn describes(histogram: Histogram, samples: Samples) -> Bool {
+  bins = histogram.bins
+  for at, bin in bins {
+    is_last = at == bins.size - 1
+    inside = samples.values.count(x => bin.low <= x < bin.high or (is_last and x == bin.high))
+    if bin.count != inside or not bin.low <= bin.high { return false }
+    if not is_last and bin.high != bins[at + 1].low { return false }
+  }
+
+  histogram.below == samples.values.count(x => x < bins[0].low)
+    and histogram.above == samples.values.count(x => x > bins[bins.size - 1].high)
+    and histogram.below + bins.sum(bin => bin.count) + histogram.above == samples.kept()
+}
+
+test "each world is counted in the bin that it belongs to" (
+  numbers: List<F64>,
+  a: F64,
+  b: F64,
+  bins: BinCount,
+) {
+  samples = one_of("x", numbers.filter(x => x.is_finite()) + [1.0]).sample(100)
+  whole = samples.histogram(bins)
+  expect describes(whole, samples) and whole.below == 0 and whole.above == 0
+  if a.is_finite() and b.is_finite() {
+    expect describes(samples.histogram_between(min(a, b), max(a, b), bins), samples)
+  }
+}
+
+test "bins are equally wide, and what's outside them is counted" {
+  histogram = uniform("x", 0, 10).sample().histogram_between(2, 9, bins: 7)
+  expect histogram.bins.map(bin => bin.low) == [2.0, 3.0, 4.0, 5.0, 6.0, 7.0, 8.0]
+  expect histogram.bins.all(bin => 900 < bin.count < 1100)
+  expect 1850 < histogram.below < 2150 and 900 < histogram.above < 1100
+}
+
+test "a whole number lands in the bin that starts at it" {
+  for n in 0..100 {
+    expect exactly(F64(n)).sample(1).histogram_between(0, 100, bins: 100).bins[n].count == 1
+  }
+}
+
+test "a range can be as wide or as narrow as floats allow" {
+  wide = one_of("x", [F64.min_value(), 0, F64.max_value()]).sample(100)
+  narrow = one_of("x", [1, 1.0 + F64.epsilon()]).sample(100)
+  expect describes(wide.histogram(4), wide) and wide.histogram(4).bins[2].low == 0.0
+  expect describes(narrow.histogram(9), narrow)
+}
+
+test "a value that never varies gets one bin" {
+  expect exactly(3).sample(10).histogram().bins == [Bin { low: 3, high: 3, count: 10 }]
+}
+
+test "infinite values are counted outside the bins" {
+  samples = one_of("x", [-1, 1]).over(one_of("y", [0, 1])).sample(100)
+  histogram = samples.histogram(2)
+  expect describes(histogram, samples) and histogram.below > 0 and histogram.above > 0
+  expect exactly(1).over(0).sample(5).histogram() == Histogram { below: 0, bins: [], above: 5 }
+}
+
+test "a histogram needs a bin, and finite ends that are in order" {
+  samples = exactly(1).sample(1)
+  expect samples.histogram(0) fails :bad_question(_)
+  expect samples.histogram_between(0, 1, bins: -1) fails :bad_question(_)
+  expect samples.histogram_between(0, each(-1.0, F64.infinity(), F64.nan())) fails :bad_question(_)
+}
