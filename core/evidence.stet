@@ -1,0 +1,38 @@
+// Decides whether some counts show that an event's probability is above a threshold.
+//
+// An ordinary significance test errs more often each time that it's repeated on a growing sample.
+// This is Robbins's mixture test, which may be asked any number of times. It takes how likely the
+// counts are on average over all probabilities, weighted by Jeffreys's prior, and divides that by
+// how likely they are at the threshold. If the threshold is the true probability, that ratio is a
+// martingale, so by Ville's inequality the chance that it ever reaches 1 / risk is at most the
+// risk. A wrong answer about any other threshold would need the true probability's ratio to reach
+// it too.
+
+import math { pi }
+
+pub type Answer = yes | no | undecided
+
+pub type Threshold = F64 where 0.0 <= it <= 1.0
+pub type Risk = F64 where 0.0 < it < 1.0
+
+// Judges an event that happened in some worlds, and didn't in others.
+pub fn judge(happened: Int, did_not: Int, threshold: Threshold, risk: Risk) -> Answer {
+  if threshold == 1.0 { return :no }  // Nothing is more likely than a certainty.
+  if happened == 0 and did_not == 0 { return :undecided }
+
+  (hits, misses) = (F64(happened), F64(did_not))
+  is_settled = log_ratio(hits, misses, threshold) >= -risk.ln()
+  if not is_settled { return :undecided }
+
+  if hits / (hits + misses) > threshold { :yes } else { :no }
+}
+
+fn log_ratio(hits: F64, misses: F64, threshold: Threshold) -> F64 {
+  log_beta = (hits + 0.5).ln_gamma() + (misses + 0.5).ln_gamma() - (hits + misses + 1.0).ln_gamma()
+  on_average = log_beta - pi.ln()
+
+  // With no hits and a threshold of 0, the product would be 0 times infinity.
+  of_hits = if hits == 0.0 { 0.0 } else { hits * threshold.ln() }
+  at_threshold = of_hits + misses * (-threshold).log1p()
+  on_average - at_threshold
+}
