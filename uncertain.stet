@@ -5,7 +5,9 @@
 
 pub module
 
+import ./core/decision
 import ./core/distribution { Bell, Distribution, Range, Triangle }
+import ./core/evidence
 import ./core/graph { Input, Node }
 import ./core/histogram
 import ./core/operation { Binary, Unary }
@@ -17,6 +19,8 @@ pub type BadInput = problem.BadInput
 pub type Samples = samples.Samples
 pub type Histogram = histogram.Histogram
 pub type Bin = histogram.Bin
+pub type Decision = decision.Decision
+pub type Answer = evidence.Answer
 
 // A number that may differ from one world to the next. It's cheap to copy.
 pub type Quantity { node: Frozen<Node> }
@@ -154,4 +158,21 @@ pub fn Event.given(self, condition: Event) -> Event {
 // Draws this many worlds, and returns the quantity's values in those that meet every condition.
 pub fn Quantity.sample(self, worlds: Int = 10_000, seed: Int = 0) -> Samples fails Problem {
   samples.draw(@node, worlds, seed)
+}
+
+// Asks whether this event's probability is above the threshold, among the worlds that meet every
+// condition. It draws worlds in stages until that's settled, or it has drawn `budget` of them,
+// counting those that were excluded. The chance of a wrong yes or no is at most `risk`.
+pub fn Event.is_more_likely_than(
+  self,
+  threshold: F64,
+  risk: F64 = 0.01,
+  budget: Int = 100_000,
+  seed: Int = 0,
+) -> Decision fails Problem {
+  if not 0.0 <= threshold <= 1.0 { fail :bad_question("a threshold must be from 0 to 1") }
+  if not 0.0 < risk < 1.0 { fail :bad_question("a risk must be above 0 and below 1") }
+  if budget < 0 { fail :bad_question("a budget must not be negative") }
+
+  decision.decide(@node, threshold, risk, budget, seed)
 }

@@ -1,0 +1,42 @@
+// Answers whether an event is more likely than a threshold, by drawing worlds in stages.
+
+import ./evidence { Answer, Risk, Threshold, judge }
+import ./graph { Node }
+import ./problem { Problem }
+import ./worlds { Worlds, batch_size }
+
+// Each world that was drawn is in just one of the three counts.
+pub data Decision { answer: Answer, happened: Int, did_not: Int, excluded: Int }
+
+pub fn Decision.drawn(self) -> Int { @happened + @did_not + @excluded }
+
+pub Decision is Shown {
+  fn text(self) -> Text {
+    "{@answer.name} (happened: {@happened}, did not: {@did_not}, excluded: {@excluded})"
+  }
+}
+
+pub fn decide(
+  event: Frozen<Node>,
+  threshold: Threshold,
+  risk: Risk,
+  budget: Int,
+  seed: Int,
+) -> Decision fails Problem {
+  require budget >= 0
+
+  var source = Worlds.new(event, seed)
+  var drawn = 0, happened = 0, did_not = 0
+  var answer = judge(happened, did_not, threshold, risk)
+  while answer == :undecided and drawn < budget {
+    stage = min(batch_size, budget - drawn)
+    kept = source.draw(drawn / batch_size, stage)
+    hits = kept.count(value => value == 1.0)
+    drawn += stage
+    happened += hits
+    did_not += kept.size - hits
+    answer = judge(happened, did_not, threshold, risk)
+  }
+
+  Decision { answer, happened, did_not, excluded: drawn - happened - did_not }
+}
