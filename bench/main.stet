@@ -1,0 +1,33 @@
+// Times the package on many worlds, and on large formulas.
+
+import uncertain { Quantity, chance, exactly, normal, triangular }
+
+// The cost of a project whose tasks all share an hourly rate, and may each have to be redone.
+fn project(tasks: Int) -> Quantity {
+  rate = normal("rate", 80, 5)
+  var total = exactly(0)
+  for task in 0..tasks {
+    hours = triangular("hours {task}", 2, 4, 10)
+    total = total.plus(chance("redo {task}", 0.1).choose(hours.times(2), hours).times(rate))
+  }
+
+  total
+}
+
+fn timed(label: Str, work: fn() -> Text fails uncertain.Problem) {
+  start = Clock.monotonic()
+  answer = work()
+  Console.print("{label}: {answer} in {(Clock.monotonic() - start).ms()} ms")
+}
+
+fn main() {
+  for (tasks, worlds) in [(1, 10_000_000), (100, 1_000_000), (100_000, 1000)] {
+    timed("{tasks.with_noun("task", "tasks")}, {worlds.with_commas()} worlds", () => {
+      project(tasks).sample(worlds).percentile(90).to_fixed(0)
+    })
+  }
+
+  timed("a tie, 100,000,000 worlds", () => {
+    "{chance("coin", 0.5).is_more_likely_than(0.5, budget: 100_000_000)}"
+  })
+}
