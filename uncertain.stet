@@ -157,6 +157,10 @@ pub fn Event.given(self, condition: Event) -> Event {
 
 // Draws this many worlds, and returns the quantity's values in those that meet every condition.
 pub fn Quantity.sample(self, worlds: Int = 10_000, seed: Int = 0) -> Samples fails Problem {
+  claim if succeeds {
+    result.excluded >= 0 and result.values.size + result.excluded == worlds
+  }
+
   samples.draw(@node, worlds, seed)
 }
 
@@ -170,6 +174,15 @@ pub fn Event.is_more_likely_than(
   budget: Int = 100_000,
   seed: Int = 0,
 ) -> Decision fails Problem {
+  claim if succeeds {
+    result.happened >= 0 and result.did_not >= 0 and result.excluded >= 0
+  }
+
+  claim if succeeds { result.happened + result.did_not + result.excluded <= budget }
+  claim if succeeds and result.answer == :undecided {
+    result.happened + result.did_not + result.excluded == budget
+  }
+
   if not 0.0 <= threshold <= 1.0 { fail :bad_question("a threshold must be from 0 to 1") }
   if not 0.0 < risk < 1.0 { fail :bad_question("a risk must be above 0 and below 1") }
   if budget < 0 { fail :bad_question("a budget must not be negative") }

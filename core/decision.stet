@@ -25,6 +25,12 @@ pub fn decide(
 ) -> Decision fails Problem {
   require budget >= 0
 
+  // Another stage is drawn only while the question is open.
+  claim before Worlds.draw(_, _, _) { last judge returned :undecided }
+  claim if succeeds {
+    result.answer == judge(result.happened, result.did_not, threshold, risk)
+  }
+
   var source = Worlds.new(event, seed)
   var drawn = 0, happened = 0, did_not = 0
   var answer = judge(happened, did_not, threshold, risk)

@@ -17,6 +17,13 @@ pub type Risk = F64 where 0.0 < it < 1.0
 
 // Judges an event that happened in some worlds, and didn't in others.
 pub fn judge(happened: Int, did_not: Int, threshold: Threshold, risk: Risk) -> Answer {
+  // An answer never goes against what was seen.
+  spec share = F64(happened) / (F64(happened) + F64(did_not))
+
+  claim if result == :yes { share > threshold }
+  claim if result == :no { not share > threshold or threshold == 1.0 }
+  claim if happened == 0 and did_not == 0 and threshold < 1.0 { result == :undecided }
+
   if threshold == 1.0 { return :no }  // Nothing is more likely than a certainty.
   if happened == 0 and did_not == 0 { return :undecided }
 

@@ -6,6 +6,8 @@ pub data Bin { low: F64, high: F64, count: Int }
 // Each value is counted once: below the first bin, in one bin, or above the last.
 pub data Histogram { below: Int, bins: List<Bin>, above: Int }
 
+pub spec fn Histogram.total(self) -> Int { @below + @bins.sum(bin => bin.count) + @above }
+
 // Spreads the bins from the lowest finite value to the highest. If those are the same there's just
 // one bin, and if no value is finite there are none.
 pub fn spanning(ascending: [F64], bin_count: Int) -> Histogram {

@@ -32,6 +32,11 @@ pub fn Samples.kept(self) -> Int { @values.size }
 // one that a world had, since a point between two values may be impossible, as it is after a
 // branch.
 pub fn Samples.percentile(self, percent: F64) -> F64 fails Problem {
+  claim succeeds == (0.0 <= percent <= 100.0)
+  claim if succeeds {
+    any value in @values { identical(value, result) }
+  }
+
   if not 0.0 <= percent <= 100.0 { fail :bad_question("a percentile must be from 0 to 100") }
 
   @values[rank(percent, @values.size) - 1]
@@ -53,6 +58,9 @@ fn rank(percent: F64, count: Size) -> Size {
 
 // Counts the kept worlds in equal bins, from the lowest finite value to the highest.
 pub fn Samples.histogram(self, bins: Int = 20) -> Histogram fails Problem {
+  claim succeeds == (bins >= 1)
+  claim if succeeds { result.total() == @values.size }
+
   check_bin_count(bins)
   spanning(@values, bins)
 }
@@ -60,6 +68,9 @@ pub fn Samples.histogram(self, bins: Int = 20) -> Histogram fails Problem {
 // Counts the kept worlds in equal bins from low to high, which suits a quantity with a long tail.
 pub fn Samples.histogram_between(self, low: F64, high: F64, bins: Int = 20) -> Histogram
     fails Problem {
+  claim succeeds == (bins >= 1 and low.is_finite() and high.is_finite() and low <= high)
+  claim if succeeds { result.total() == @values.size }
+
   check_bin_count(bins)
   if not (low.is_finite() and high.is_finite() and low <= high) {
     fail :bad_question("a histogram's ends must be finite, with the lower one first")

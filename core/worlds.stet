@@ -39,6 +39,8 @@ fn input_seed(step: Step, seed: Int) -> u64 {
 // Draws the first `count` worlds of a batch, and returns the formula's value in each one that's
 // kept. The others violated a condition.
 pub fn Worlds.draw(edit self, batch: Int, count: BatchCount) -> List<F64> fails Problem {
+  claim if succeeds { result.size <= count }
+
   @evaluate(batch, count)
 
   var values = List<F64>()
