@@ -12,6 +12,14 @@ pub type Plan {
   // The positions of the events that must all happen for a world to be kept.
   pub readonly conditions: List<Size>,
 }
+  claim is_in_order(@steps) and not @steps.is_empty()
+  claim every condition in @conditions { condition < @steps.size }
+  // No input is drawn twice.
+  claim has_distinct_names(@steps)
+  // No condition is forgotten.
+  claim every step in @steps {
+    if step is :given(_, condition) { @conditions.has(condition) }
+  }
 
 pub fn Plan.new(root: Frozen<Node>) -> Plan fails Problem {
   steps = flatten(root)
@@ -26,9 +34,14 @@ fn condition_of(step: Step) -> Size? {
 
 // This keeps its own stack, since a total that's built in a loop is as deep as the loop is long.
 fn flatten(root: Frozen<Node>) -> List<Step> {
+  claim is_in_order(result) and not result.is_empty()
+
   var steps = List<Step>(), positions = Map<Fingerprint, Size>()
   var pending: List<Frozen<Node>> = [root]
   while pending.pop() is some(node) {
+    invariant is_in_order(steps) and not (steps.is_empty() and pending.is_empty())
+    invariant every _, position in positions { position < steps.size }
+
     if positions.has(node.fingerprint) { continue }
 
     missing = node.term.operands().filter(operand => not positions.has(operand.fingerprint))
@@ -48,12 +61,41 @@ fn flatten(root: Frozen<Node>) -> List<Step> {
 
 // Equal inputs share a step, so a name that's repeated has two different distributions.
 fn repeated_name(steps: [Step]) -> Text? {
+  claim if result is none { has_distinct_names(steps) }
+
   var names = Set<Text>()
-  for step in steps {
+  for at, step in steps {
+    invariant has_distinct_names(steps[..at])
+    invariant every seen in steps[..at] {
+      if seen is :input(known) { names.has(known.name) }
+    }
+
     :input(input) = step else continue
     if names.has(input.name) { return input.name }
     names.add(input.name)
   }
 
   none
+}
+
+spec fn has_distinct_names(steps: [Step]) -> Bool {
+  every i in 0..steps.size {
+    every j in 0..i {
+      if steps[i] is :input(a) and steps[j] is :input(b) { a.name != b.name }
+    }
+  }
+}
+
+spec fn is_in_order(steps: [Step]) -> Bool {
+  every at, step in steps { reads_below(step, at) }
+}
+
+// True if all of the step's operands come before this position.
+pub spec fn reads_below(step: Step, position: Int) -> Bool {
+  match step {
+    :constant(_) | :input(_) => true
+    :unary(_, a) => a < position
+    :binary(_, a, b) | :given(a, b) => a < position and b < position
+    :branch(test, a, b) => test < position and a < position and b < position
+  }
 }

@@ -22,6 +22,7 @@ pub type Worlds {
   input_seeds: List<u64>,  // These and the columns have the same positions as the steps.
   columns: List<Column>,
 }
+  claim @input_seeds.size == @plan.steps.size and @columns.size == @plan.steps.size
 
 pub fn Worlds.new(formula: Frozen<Node>, seed: Int) -> Worlds fails Problem {
   plan = Plan.new(formula)
@@ -40,12 +41,16 @@ fn input_seed(step: Step, seed: Int) -> u64 {
 // kept. The others violated a condition.
 pub fn Worlds.draw(edit self, batch: Int, count: BatchCount) -> List<F64> fails Problem {
   claim if succeeds { result.size <= count }
+  claim if succeeds { identical(result, @kept_values(count)) }
+  claim fails == any world in 0..count { @is_kept(world) and @is_undefined(world) }
 
   @evaluate(batch, count)
 
   var values = List<F64>()
   values.reserve(count)
   for world in 0..count {
+    invariant identical(values, @kept_values(world))
+
     conditions = @all_conditions(world)
     if conditions == 0.0 { continue }
 
@@ -60,8 +65,37 @@ pub fn Worlds.draw(edit self, batch: Int, count: BatchCount) -> List<F64> fails 
   values
 }
 
+// These three describe the latest batch.
+spec fn Worlds.is_kept(self, world: Int) -> Bool {
+  require 0 <= world < batch_size
+
+  every condition in @plan.conditions { @columns[condition][world] != 0.0 }
+}
+
+spec fn Worlds.is_undefined(self, world: Int) -> Bool {
+  require 0 <= world < batch_size
+
+  @columns[@columns.size - 1][world].is_nan()
+    or any condition in @plan.conditions { @columns[condition][world].is_nan() }
+}
+
+spec fn Worlds.kept_values(self, count: Int) -> [F64] {
+  require 0 <= count <= batch_size
+
+  range_list(0, count)
+    .filter(world => @is_kept(world))
+    .map(world => @columns[@columns.size - 1][world])
+}
+
 // Returns the value of the event that every condition holds, in a world of the latest batch.
 fn Worlds.all_conditions(self, world: Size) -> F64 {
+  require world < batch_size
+
+  claim (result != 0.0) == @is_kept(world)
+  claim if result != 0.0 {
+    result.is_nan() == any condition in @plan.conditions { @columns[condition][world].is_nan() }
+  }
+
   var all = truth(true)
   for condition in @plan.conditions { all = Binary.both.apply(all, @columns[condition][world]) }
   all
