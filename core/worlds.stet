@@ -7,7 +7,7 @@ import random
 import sha256
 import ./graph { Node }
 import ./operation { Binary, branch, truth }
-import ./plan { Plan, Step }
+import ./plan { Plan, Step, reads_below }
 import ./problem { Problem }
 
 // Changing this changes the worlds that a seed gives.
@@ -102,13 +102,27 @@ fn Worlds.all_conditions(self, world: Size) -> F64 {
 }
 
 fn Worlds.evaluate(edit self, batch: Int, count: BatchCount) {
+  claim identical(@plan, old @plan)
+  claim every at, step in @plan.steps {
+    every world in 0..count { follows(@columns[at][world], step, @columns[..at], world) }
+  }
+
   for at, step in @plan.steps {
+    invariant every done in 0..at {
+      every world in 0..count {
+        follows(@columns[done][world], @plan.steps[done], @columns[..done], world)
+      }
+    }
+
     fill(edit @columns[at][..count], step, @columns[..at], @input_seeds[at], batch)
   }
 }
 
 fn fill(edit values: [F64], step: Step, earlier: [Column], seed: u64, batch: Int) {
   require values.size <= batch_size
+  proved require reads_below(step, earlier.size)
+
+  claim every world in 0..values.size { follows(values[world], step, earlier, world) }
 
   match step {
     :constant(value) => values.fill(value)
@@ -130,5 +144,21 @@ fn fill(edit values: [F64], step: Step, earlier: [Column], seed: u64, batch: Int
         values[world] = branch(earlier[test][world], earlier[a][world], earlier[b][world])
       }
     }
+  }
+}
+
+// True if this value is what the step makes of its operands' values in that same world.
+spec fn follows(value: F64, step: Step, earlier: [Column], world: Int) -> Bool {
+  require reads_below(step, earlier.size), 0 <= world < batch_size
+
+  match step {
+    :constant(constant) => identical(value, constant)
+    :input(_) => true
+    :given(a, _) => identical(value, earlier[a][world])
+    :unary(operation, a) => identical(value, operation.apply(earlier[a][world]))
+    :binary(operation, a, b) =>
+      identical(value, operation.apply(earlier[a][world], earlier[b][world]))
+    :branch(test, a, b) =>
+      identical(value, branch(earlier[test][world], earlier[a][world], earlier[b][world]))
   }
 }
