@@ -183,6 +183,10 @@ pub fn Event.is_more_likely_than(
     result.happened + result.did_not + result.excluded == budget
   }
 
+  claim if succeeds {
+    result.answer == evidence.judge(result.happened, result.did_not, threshold, risk)
+  }
+
   if not 0.0 <= threshold <= 1.0 { fail :bad_question("a threshold must be from 0 to 1") }
   if not 0.0 < risk < 1.0 { fail :bad_question("a risk must be above 0 and below 1") }
   if budget < 0 { fail :bad_question("a budget must not be negative") }
