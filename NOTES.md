@@ -15,3 +15,9 @@
 7. The same question with the same seed gets the same answer.
 
 ## Other rules
+- Excluded worlds count toward a sample's size and a decision's budget, so a condition that's never met can't make a question run forever.
+- "More likely than" is strict. A threshold of 1 gets a no without drawing any worlds. A threshold of 0 gets a yes once the event has happened, and never gets a no.
+- For any threshold below 1, a decision that keeps no worlds, as with a budget of 0, is undecided.
+- A comparison with an undefined value is undefined, and not false. But a false side settles `and_also`, a true side settles `or_else`, and a violated condition excludes a world, whatever else is undefined there.
+- Arithmetic is that of 64-bit floats, so 1 / 0 and a result that's too large are infinite. A range that's wider than the largest float is refused.
+- A bin includes its low, and only the last one includes its high. A histogram whose ends are equal has one bin. `histogram` gives no bins if no value is finite.
