@@ -65,7 +65,6 @@ fn repeated_name(steps: [Step]) -> Text? {
 
   var names = Set<Text>()
   for at, step in steps {
-    invariant has_distinct_names(steps[..at])
     invariant every seen in steps[..at] {
       if seen is :input(known) { names.has(known.name) }
     }

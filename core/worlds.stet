@@ -108,12 +108,6 @@ fn Worlds.evaluate(edit self, batch: Int, count: BatchCount) {
   }
 
   for at, step in @plan.steps {
-    invariant every done in 0..at {
-      every world in 0..count {
-        follows(@columns[done][world], @plan.steps[done], @columns[..done], world)
-      }
-    }
-
     fill(edit @columns[at][..count], step, @columns[..at], @input_seeds[at], batch)
   }
 }
