@@ -17,6 +17,8 @@ pub type Risk = F64 where 0.0 < it < 1.0
 
 // Judges an event that happened in some worlds, and didn't in others.
 pub fn judge(happened: Int, did_not: Int, threshold: Threshold, risk: Risk) -> Answer {
+  require happened >= 0, did_not >= 0
+
   // An answer never goes against what was seen.
   spec share = F64(happened) / (F64(happened) + F64(did_not))
 
@@ -24,7 +26,23 @@ pub fn judge(happened: Int, did_not: Int, threshold: Threshold, risk: Risk) -> A
   claim if result == :no { not share > threshold or threshold == 1.0 }
   claim if happened == 0 and did_not == 0 and threshold < 1.0 { result == :undecided }
 
+  // There's an answer exactly when the evidence is strong enough for the risk.
+  claim if 0.0 < threshold < 1.0 and happened + did_not > 0 {
+    (result != :undecided) == (log_evidence(F64(happened), F64(did_not), threshold) >= -risk.ln())
+  }
+
+  claim if threshold == 1.0 { result == :no }
+  claim if threshold == 0.0 {
+    result == if happened > 0 { Answer.yes } else { :undecided }
+  }
+
   if threshold == 1.0 { return :no }  // Nothing is more likely than a certainty.
+
+  // One world shows that an event can happen, but no number of them shows that it can't.
+  if threshold == 0.0 {
+    return if happened > 0 { :yes } else { :undecided }
+  }
+
   if happened == 0 and did_not == 0 { return :undecided }
 
   (hits, misses) = (F64(happened), F64(did_not))
@@ -34,12 +52,16 @@ pub fn judge(happened: Int, did_not: Int, threshold: Threshold, risk: Risk) -> A
   if hits / (hits + misses) > threshold { :yes } else { :no }
 }
 
+// The log of Robbins's ratio for h hits and m misses, B(h + ½, m + ½) / π / (t^h (1 - t)^m). Its
+// floats round as the code's do. The tests compare the code with two unrelated ways to get it.
+spec fn log_evidence(h: F64, m: F64, t: F64) -> F64 {
+  log_beta = (h + 0.5).ln_gamma() + (m + 0.5).ln_gamma() - (h + m + 1.0).ln_gamma()
+  log_beta - pi.ln() - (h * t.ln() + m * (-t).log1p())
+}
+
 fn log_ratio(hits: F64, misses: F64, threshold: Threshold) -> F64 {
   log_beta = (hits + 0.5).ln_gamma() + (misses + 0.5).ln_gamma() - (hits + misses + 1.0).ln_gamma()
   on_average = log_beta - pi.ln()
-
-  // With no hits and a threshold of 0, the product would be 0 times infinity.
-  of_hits = if hits == 0.0 { 0.0 } else { hits * threshold.ln() }
-  at_threshold = of_hits + misses * (-threshold).log1p()
+  at_threshold = hits * threshold.ln() + misses * (-threshold).log1p()
   on_average - at_threshold
 }
