@@ -20,4 +20,5 @@
 - For any threshold below 1, a decision that keeps no worlds, as with a budget of 0, is undecided.
 - A comparison with an undefined value is undefined, and not false. But a false side settles `and_also`, a true side settles `or_else`, and a violated condition excludes a world, whatever else is undefined there.
 - Arithmetic is that of 64-bit floats, so 1 / 0 and a result that's too large are infinite. A range that's wider than the largest float is refused.
+- Two distributions are the same only if their parameters are, so one name with a 0 in one place and a -0 in another is a conflict.
 - A bin includes its low, and only the last one includes its high. A histogram whose ends are equal has one bin. `histogram` gives no bins if no value is finite.

@@ -33,6 +33,18 @@ pub fn Distribution.flaw(self) -> Text? {
   }
 }
 
+// Returns the name of its kind, and all of its parameters.
+pub fn Distribution.definition(self) -> (Text, List<F64>) {
+  match self {
+    :uniform(range) => ("uniform", [range.low, range.high])
+    :triangular(Triangle { range, likeliest }) => ("triangular", [range.low, likeliest, range.high])
+    :normal(bell) => ("normal", [bell.mean, bell.deviation])
+    :log_normal(range) => ("log-normal", [range.low, range.high])
+    :one_of(choices) => ("one of", choices)
+    :chance(probability) => ("chance", [probability])
+  }
+}
+
 pub fn Distribution.fill(self, edit values: [F64], edit rng: Rng) {
   match self {
     :uniform(range) => for edit value in values { value = range.at(rng.float()) }

@@ -26,7 +26,13 @@ pub fn node(take term: Term<Frozen<Node>>) -> Frozen<Node> {
   var hash = Sha256.new()
   match term {
     :constant(value) => hash.add("constant {value.bits()};")
-    :input(input) => hash.add("input {input.distribution};{input.name}")
+    :input(input) => {
+      // This hashes bits and not text, in which 0 and -0 look the same.
+      (kind, parameters) = input.distribution.definition()
+      hash.add("input {kind} {parameters.size};")
+      for parameter in parameters { hash.add(parameter.bits().le_bytes()) }
+      hash.add(input.name)
+    }
     :unary(operation, _) => hash.add("unary {operation.name};")
     :binary(operation, _, _) => hash.add("binary {operation.name};")
     :branch(_, _, _) => hash.add("branch;")

@@ -1,4 +1,4 @@
-import uncertain { Quantity, normal, one_of, roughly, triangular, uniform }
+import uncertain { Quantity, chance, exactly, normal, one_of, roughly, triangular, uniform }
 
 // The Kolmogorov-Smirnov test, which a right distribution fails for one seed in a thousand.
 fn follows(quantity: Quantity, share_below: fn(F64) -> F64) -> Bool {
@@ -109,4 +109,41 @@ test "inputs that share a name conflict if their kinds or any of their values di
   zeros = List.filled(5000, 0.0)
   (a, b) = (one_of("x", zeros + [1.0] + zeros), one_of("x", zeros + [2.0] + zeros))
   expect a.plus(b).sample() fails :conflicting_inputs("x")
+}
+
+// These were once taken for one input, so 1 / x could have the other's sign.
+test "inputs that differ only in the sign of a zero conflict" {
+  (a, b) = (one_of("x", [0.0]), one_of("x", [-0.0]))
+  expect exactly(1).over(a).min(exactly(1).over(b)).sample() fails :conflicting_inputs("x")
+}
+
+test "inputs that share a name conflict if any one parameter differs" {
+  inputs = [
+    uniform("x", 1, 3),
+    uniform("x", 2, 3),
+    uniform("x", 1, 4),
+    triangular("x", 1, 2, 3),
+    triangular("x", 0, 2, 3),
+    triangular("x", 1, 1, 3),
+    triangular("x", 1, 2, 4),
+    normal("x", 1, 3),
+    normal("x", 2, 3),
+    normal("x", 1, 4),
+    roughly("x", 1, 3),
+    roughly("x", 2, 3),
+    roughly("x", 1, 4),
+    one_of("x", [1, 3]),
+    one_of("x", [3, 1]),
+    one_of("x", [1, 2, 3]),
+    one_of("x", [1]),
+    chance("x", 1).choose(1, 0),
+    chance("x", 0.5).choose(1, 0),
+  ]
+
+  for at, input in inputs {
+    expect input.plus(input).sample(1) succeeds
+    for other in inputs[..at] {
+      expect input.plus(other).sample(1) fails :conflicting_inputs("x")
+    }
+  }
 }
