@@ -8,6 +8,13 @@ pub data Histogram { below: Int, bins: List<Bin>, above: Int }
 
 pub spec fn Histogram.total(self) -> Int { @below + @bins.sum(bin => bin.count) + @above }
 
+// True if each value is at most those that come after it, and none is a NaN.
+pub spec fn is_ascending(values: [F64]) -> Bool {
+  every j in 0..values.size {
+    every i in 0..=j { values[i] <= values[j] }
+  }
+}
+
 // Spreads the bins from the lowest finite value to the highest. If those are the same there's just
 // one bin, and if no value is finite there are none.
 pub fn spanning(ascending: [F64], bin_count: Int) -> Histogram {

@@ -2,7 +2,7 @@
 
 import sorted/numbers
 import ./graph { Node }
-import ./histogram { Histogram, between, spanning }
+import ./histogram { Histogram, between, is_ascending, spanning }
 import ./problem { Problem }
 import ./worlds { Worlds, batch_size }
 
@@ -10,8 +10,13 @@ pub type Samples {
   pub readonly values: List<F64>,  // There's one for each kept world, from lowest to highest.
   pub readonly excluded: Int,      // This many other worlds violated a condition.
 }
+  claim not @values.is_empty() and is_ascending(@values)
 
 pub fn draw(formula: Frozen<Node>, count: Int, seed: Int) -> Samples fails Problem {
+  claim if succeeds {
+    result.excluded >= 0 and result.values.size + result.excluded == count
+  }
+
   if count < 1 { fail :bad_question("a sample must have at least 1 world") }
 
   var source = Worlds.new(formula, seed), values = List<F64>()
@@ -21,8 +26,19 @@ pub fn draw(formula: Frozen<Node>, count: Int, seed: Int) -> Samples fails Probl
 
   if values.is_empty() { fail :all_excluded(count) }
 
-  numbers.sort_floats(edit values)
+  sort(edit values)
   Samples { values, excluded: count - values.size }
+}
+
+fn sort(edit values: [F64]) {
+  proved require values.all(value => not value.is_nan())
+
+  claim is_permutation(values, old values) and is_ascending(values)
+
+  numbers.sort_floats(edit values)
+  prove is_permutation(values, old values)
+  proof permutation_all(values, old values, value => not value.is_nan())
+  prove every i in 1..values.size { values[i - 1] <= values[i] }
 }
 
 // The number of worlds that met every condition.
@@ -37,15 +53,38 @@ pub fn Samples.percentile(self, percent: F64) -> F64 fails Problem {
     any value in @values { identical(value, result) }
   }
 
+  // Enough worlds don't exceed it, and that's true of no lower value.
+  claim if succeeds {
+    is_enough(@values.count(value => value <= result), @values.size, percent)
+  }
+
+  claim if succeeds {
+    not is_enough(@values.count(value => value < result), @values.size, percent)
+  }
+
   if not 0.0 <= percent <= 100.0 { fail :bad_question("a percentile must be from 0 to 100") }
 
-  @values[rank(percent, @values.size) - 1]
+  at = rank(percent, @values.size) - 1
+  spec found = @values[at]
+  prove @values[..at + 1].count(value => value <= found) == at + 1
+  prove @values[at..].count(value => value < found) == 0
+  prove @values.count(value => value <= found) >= at + 1
+  prove @values.count(value => value < found) <= at
+  @values[at]
+}
+
+// True if this many worlds make up the percent of them all. None never do, and all always do.
+spec fn is_enough(worlds: Int, all: Int, percent: F64) -> Bool {
+  worlds >= 1 and (worlds >= all or 100.0 * F64(worlds) / F64(all) >= percent)
 }
 
 // Returns how many values, at least one, it takes to make up this percent of them all. It searches
 // because a product can round past a whole number: 1.1 percent of 3,000 would come to 34.
 fn rank(percent: F64, count: Size) -> Size {
   require count >= 1
+
+  claim 1 <= result <= count
+  claim is_enough(result, count, percent) and not is_enough(result - 1, count, percent)
 
   var low = 1, high = count
   while low < high {

@@ -40,7 +40,10 @@ fn input_seed(step: Step, seed: Int) -> u64 {
 // Draws the first `count` worlds of a batch, and returns the formula's value in each one that's
 // kept. The others violated a condition.
 pub fn Worlds.draw(edit self, batch: Int, count: BatchCount) -> List<F64> fails Problem {
-  claim if succeeds { result.size <= count }
+  claim if succeeds {
+    result.size <= count and result.all(value => not value.is_nan())
+  }
+
   claim if succeeds { identical(result, @kept_values(count)) }
   claim fails == any world in 0..count { @is_kept(world) and @is_undefined(world) }
 
