@@ -99,6 +99,7 @@ fn rank(percent: F64, count: Size) -> Size {
 pub fn Samples.histogram(self, bins: Int = 20) -> Histogram fails Problem {
   claim succeeds == (bins >= 1)
   claim if succeeds { result.total() == @values.size }
+  claim if succeeds { result.spans(@values, bins) }
 
   check_bin_count(bins)
   spanning(@values, bins)
@@ -109,6 +110,10 @@ pub fn Samples.histogram_between(self, low: F64, high: F64, bins: Int = 20) -> H
     fails Problem {
   claim succeeds == (bins >= 1 and low.is_finite() and high.is_finite() and low <= high)
   claim if succeeds { result.total() == @values.size }
+  claim if succeeds { result.describes(@values, low, high) }
+  claim if succeeds {
+    result.bins.size == if low < high { bins } else { 1 }
+  }
 
   check_bin_count(bins)
   if not (low.is_finite() and high.is_finite() and low <= high) {
