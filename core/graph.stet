@@ -54,7 +54,10 @@ pub fn Term.operands<Link: Owned + Copy>(self) -> List<Link> {
 }
 
 // Returns the same operation, with each of its links replaced.
-pub fn Term.relinked<Link: Owned, Other: Owned>(self, relink: fn(Link) -> Other) -> Term<Other> {
+pub inline fn Term.relinked<Link: Owned, Other: Owned>(
+  self,
+  relink: fn(Link) -> Other,
+) -> Term<Other> {
   match self {
     :constant(value) => :constant(value)
     :input(input) => :input(input)

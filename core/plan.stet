@@ -32,31 +32,68 @@ fn condition_of(step: Step) -> Size? {
   if step is :given(_, condition) { condition } else { none }
 }
 
+// A node on the way down from the root, and how many of its operands have been looked at.
+data Visit { node: Frozen<Node>, seen: Size = 0 }
+
 // This keeps its own stack, since a total that's built in a loop is as deep as the loop is long.
 fn flatten(root: Frozen<Node>) -> List<Step> {
   claim is_in_order(result) and not result.is_empty()
+  claim terminates
 
   var steps = List<Step>(), positions = Map<Fingerprint, Size>()
-  var pending: List<Frozen<Node>> = [root]
-  while pending.pop() is some(node) {
-    invariant is_in_order(steps) and not (steps.is_empty() and pending.is_empty())
+  var path: List<Visit> = [Visit { node: root }]
+  while path.pop() is some(Visit { node, seen }) {
+    invariant is_in_order(steps) and not (steps.is_empty() and path.is_empty())
     invariant every _, position in positions { position < steps.size }
+    invariant is_path(path, positions)
+    decreases path.sum(visit => passes_left(visit.node, visit.seen))
 
-    if positions.has(node.fingerprint) { continue }
-
-    missing = node.term.operands().filter(operand => not positions.has(operand.fingerprint))
-    if missing.is_empty() {
-      positions[node.fingerprint] = steps.size
-      steps.push(node.term.relinked(operand => {
-        positions.get(operand.fingerprint) else panic("every operand has been placed")
-      }))
-    } else {
-      pending.push(node)
-      pending.append(missing)
+    if node.term.operands().get(seen) is some(operand) {
+      path.push(Visit { node, seen: seen + 1 })
+      if not positions.has(operand.fingerprint) { path.push(Visit { node: operand }) }
+      continue
     }
+
+    step = node.term.relinked(operand => positions[operand.fingerprint])
+    positions[node.fingerprint] = steps.size
+    steps.push(step)
   }
 
   steps
+}
+
+// True if every operand that's been looked at has a step, or else is the next node on the path.
+spec fn is_path(path: [Visit], positions: Map<Fingerprint, Size>) -> Bool {
+  every depth, visit in path {
+    every at in 0..visit.seen {
+      visit.node.term.operands().get(at) is some(operand)
+        and if at == visit.seen - 1 and depth + 1 < path.size {
+          identical(operand, path[depth + 1].node)
+        } else {
+          positions.has(operand.fingerprint)
+        }
+    }
+  }
+}
+
+// How many more passes of the loop a visit would take if nothing were shared.
+spec fn passes_left(node: Frozen<Node>, seen: Int) -> Int {
+  decreases (height(node), 3 - seen)
+  claim result >= 1
+
+  operand = node.term.operands().get(seen) else return 1
+  1 + passes_left(operand, 0) + passes_left(node, seen + 1)
+}
+
+spec fn height(node: Frozen<Node>) -> Int {
+  claim result >= 0
+
+  match node.term {
+    :constant(_) | :input(_) => 0
+    :unary(_, a) => 1 + height(a)
+    :binary(_, a, b) | :given(a, b) => 1 + max(height(a), height(b))
+    :branch(test, a, b) => 1 + max(height(test), max(height(a), height(b)))
+  }
 }
 
 // Equal inputs share a step, so a name that's repeated has two different distributions.
