@@ -5,11 +5,15 @@
 
 pub module
 
+must not panic
+must terminate
+
 import ./core/decision
 import ./core/distribution { Bell, Distribution, Range, Triangle }
 import ./core/evidence
-import ./core/graph { Input, Node }
+import ./core/graph { Node }
 import ./core/histogram
+import ./core/input as inputs
 import ./core/operation { Binary, Unary }
 import ./core/problem
 import ./core/samples
@@ -80,9 +84,7 @@ pub fn chance(name: Str, probability: F64) -> Event fails Problem {
 }
 
 fn input(name: Str, take shape: Distribution) -> Frozen<Node> fails Problem {
-  if shape.flaw() is some(reason) { fail :bad_input(BadInput { name, reason }) }
-
-  graph.node(:input(Frozen.of(Input { name, distribution: shape })))
+  graph.node(:input(Frozen.of(inputs.Input(name, shape))))
 }
 
 // Arithmetic
@@ -174,10 +176,6 @@ pub fn Event.is_more_likely_than(
   budget: Int = 100_000,
   seed: Int = 0,
 ) -> Decision fails Problem {
-  claim if succeeds {
-    result.happened >= 0 and result.did_not >= 0 and result.excluded >= 0
-  }
-
   claim if succeeds { result.happened + result.did_not + result.excluded <= budget }
   claim if succeeds and result.answer == :undecided {
     result.happened + result.did_not + result.excluded == budget

@@ -7,6 +7,7 @@ import ./worlds { Worlds, batch_size }
 
 // Each world that was drawn is in just one of the three counts.
 pub data Decision { answer: Answer, happened: Int, did_not: Int, excluded: Int }
+  where happened >= 0, did_not >= 0, excluded >= 0, happened + did_not + excluded <= Int.max_value()
 
 pub fn Decision.drawn(self) -> Int { @happened + @did_not + @excluded }
 
@@ -35,6 +36,9 @@ pub fn decide(
   var drawn = 0, happened = 0, did_not = 0
   var answer = judge(happened, did_not, threshold, risk)
   while answer == :undecided and drawn < budget {
+    invariant 0 <= happened and 0 <= did_not and happened + did_not <= drawn <= budget
+    invariant drawn % batch_size == 0 or drawn == budget
+
     stage = min(batch_size, budget - drawn)
     kept = source.draw(drawn / batch_size, stage)
     hits = kept.count(value => value == 1.0)

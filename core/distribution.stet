@@ -46,6 +46,8 @@ pub fn Distribution.definition(self) -> (Text, List<F64>) {
 }
 
 pub fn Distribution.fill(self, edit values: [F64], edit rng: Rng) {
+  proved require @flaw() is none
+
   match self {
     :uniform(range) => for edit value in values { value = range.at(rng.float()) }
     :triangular(triangle) => for edit value in values { value = triangle.quantile(rng.float()) }
@@ -56,11 +58,7 @@ pub fn Distribution.fill(self, edit values: [F64], edit rng: Rng) {
       bell = range.bell_of_logarithm()
       for edit value in values { value = bell.at(rng.normal()).exp() }
     }
-    :one_of(choices) => {
-      for edit value in values {
-        value = rng.choice(choices) else panic("an input has no flaw")
-      }
-    }
+    :one_of(choices) => for edit value in values { value = choices[rng.below(choices.size)] }
     :chance(probability) => for edit value in values { value = truth(rng.chance(probability)) }
   }
 }

@@ -1,10 +1,8 @@
 // The expression graph. A node never changes, and is shared by all the formulas that use it.
 
 import sha256 { Sha256 }
-import ./distribution { Distribution }
+import ./input { Input }
 import ./operation { Binary, Unary }
-
-pub data Input { name: Text, distribution: Distribution }
 
 // One operation, which refers to each of its operands by a Link.
 pub type Term<Link: Owned> =
@@ -50,20 +48,5 @@ pub fn Term.operands<Link: Owned + Copy>(self) -> List<Link> {
     :unary(_, a) => [a]
     :binary(_, a, b) | :given(a, b) => [a, b]
     :branch(test, a, b) => [test, a, b]
-  }
-}
-
-// Returns the same operation, with each of its links replaced.
-pub inline fn Term.relinked<Link: Owned, Other: Owned>(
-  self,
-  relink: fn(Link) -> Other,
-) -> Term<Other> {
-  match self {
-    :constant(value) => :constant(value)
-    :input(input) => :input(input)
-    :unary(operation, a) => :unary(operation, relink(a))
-    :binary(operation, a, b) => :binary(operation, relink(a), relink(b))
-    :branch(test, a, b) => :branch(relink(test), relink(a), relink(b))
-    :given(a, condition) => :given(relink(a), relink(condition))
   }
 }

@@ -54,12 +54,31 @@ fn flatten(root: Frozen<Node>) -> List<Step> {
       continue
     }
 
-    step = node.term.relinked(operand => positions[operand.fingerprint])
+    prove if node.term.operands().get(0) is some(operand) { positions.has(operand.fingerprint) }
+    prove if node.term.operands().get(1) is some(operand) { positions.has(operand.fingerprint) }
+    prove if node.term.operands().get(2) is some(operand) { positions.has(operand.fingerprint) }
+    step = step_of(node, positions)
     positions[node.fingerprint] = steps.size
     steps.push(step)
   }
 
   steps
+}
+
+// Returns the node's operation, with each operand replaced by the position of its step.
+fn step_of(node: Frozen<Node>, positions: Map<Fingerprint, Size>) -> Step {
+  proved require every operand in node.term.operands() { positions.has(operand.fingerprint) }
+
+  match node.term {
+    :constant(value) => :constant(value)
+    :input(input) => :input(input)
+    :unary(operation, a) => :unary(operation, positions[a.fingerprint])
+    :binary(operation, a, b) =>
+      :binary(operation, positions[a.fingerprint], positions[b.fingerprint])
+    :branch(test, a, b) =>
+      :branch(positions[test.fingerprint], positions[a.fingerprint], positions[b.fingerprint])
+    :given(a, condition) => :given(positions[a.fingerprint], positions[condition.fingerprint])
+  }
 }
 
 // True if every operand that's been looked at has a step, or else is the next node on the path.

@@ -40,6 +40,8 @@ fn input_seed(step: Step, seed: Int) -> u64 {
 // Draws the first `count` worlds of a batch, and returns the formula's value in each one that's
 // kept. The others violated a condition.
 pub fn Worlds.draw(edit self, batch: Int, count: BatchCount) -> List<F64> fails Problem {
+  require 0 <= batch <= Int.max_value() / batch_size
+
   claim if succeeds {
     result.size <= count and result.all(value => not value.is_nan())
   }
