@@ -50,3 +50,52 @@ pub fn Term.operands<Link: Owned + Copy>(self) -> List<Link> {
     :branch(test, a, b) => [test, a, b]
   }
 }
+
+// True if a node is the formula itself, or is anywhere below it.
+pub spec fn is_part(part: Frozen<Node>, formula: Frozen<Node>) -> Bool {
+  identical(part, formula) or match formula.term {
+    :constant(_) | :input(_) => false
+    :unary(_, a) => is_part(part, a)
+    :binary(_, a, b) | :given(a, b) => is_part(part, a) or is_part(part, b)
+    :branch(test, a, b) => is_part(part, test) or is_part(part, a) or is_part(part, b)
+  }
+}
+
+// True if the formula's different parts have different fingerprints. No proof can show that of a
+// hash, so the claims about what a formula means assume it.
+pub spec fn has_no_collision(formula: Frozen<Node>) -> Bool {
+  every a: Frozen<Node> {
+    every b: Frozen<Node> {
+      if is_part(a, formula) and is_part(b, formula) and a.fingerprint == b.fingerprint {
+        identical(a, b)
+      }
+    }
+  }
+}
+
+pub spec fn height(formula: Frozen<Node>) -> Int {
+  claim result >= 0
+
+  match formula.term {
+    :constant(_) | :input(_) => 0
+    :unary(_, a) => 1 + height(a)
+    :binary(_, a, b) | :given(a, b) => 1 + max(height(a), height(b))
+    :branch(test, a, b) => 1 + max(height(test), max(height(a), height(b)))
+  }
+}
+
+pub proof fn operand_is_part(operand: Frozen<Node>, part: Frozen<Node>, formula: Frozen<Node>) {
+  require is_part(part, formula) and is_operand(operand, part)
+
+  claim is_part(operand, formula)
+}
+
+pub spec fn is_operand(operand: Frozen<Node>, of: Frozen<Node>) -> Bool {
+  match of.term {
+    :constant(_) | :input(_) => false
+    :unary(_, a) => identical(operand, a)
+    :binary(_, a, b) | :given(a, b) => identical(operand, a) or identical(operand, b)
+    :branch(test, a, b) =>
+      identical(operand, test) or identical(operand, a) or identical(operand, b)
+  }
+}

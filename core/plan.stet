@@ -1,6 +1,8 @@
 // Flattens a graph into steps, with one step for each distinct node.
 
-import ./graph { Fingerprint, Node, Term }
+import ./graph {
+  Fingerprint, Node, Term, has_no_collision, height, is_operand, is_part, operand_is_part,
+}
 import ./problem { Problem }
 
 // A step refers to its operands by their positions in the plan.
@@ -11,58 +13,133 @@ pub type Plan {
   pub readonly steps: List<Step>,
   // The positions of the events that must all happen for a world to be kept.
   pub readonly conditions: List<Size>,
+  // The node that each step was made from.
+  pub readonly nodes: ProofOnly<List<Frozen<Node>>>,
 }
+  claim @nodes.size == @steps.size
   claim is_in_order(@steps) and not @steps.is_empty()
   claim every condition in @conditions { condition < @steps.size }
   // No input is drawn twice.
   claim has_distinct_names(@steps)
-  // No condition is forgotten.
+  // No condition is forgotten or made up.
   claim every step in @steps {
     if step is :given(_, condition) { @conditions.has(condition) }
   }
+  claim every condition in @conditions {
+    any step in @steps { step is :given(_, at) and at == condition }
+  }
 
 pub fn Plan.new(root: Frozen<Node>) -> Plan fails Problem {
-  steps = flatten(root)
+  claim if succeeds and has_no_collision(root) { is_flattening(result.steps, result.nodes, root) }
+
+  (steps, nodes) = flatten(root)
   if repeated_name(steps) is some(name) { fail :conflicting_inputs(name) }
 
-  Plan { steps, conditions: steps.filter_map(condition_of) }
+  Plan { steps, conditions: steps.filter_map(condition_of), nodes }
+}
+
+// True if the nodes are distinct parts of the formula, the last is all of it, and each step is the
+// same operation as its node, on the same operands.
+pub spec fn is_flattening(steps: [Step], nodes: [Frozen<Node>], root: Frozen<Node>) -> Bool {
+  nodes.size == steps.size
+    and not nodes.is_empty()
+    and identical(nodes[nodes.size - 1], root)
+    and are_distinct(nodes)
+    and every at, node in nodes { is_part(node, root) and stands_for(steps[at], node, nodes) }
+}
+
+pub spec fn stands_for(step: Step, node: Frozen<Node>, nodes: [Frozen<Node>]) -> Bool {
+  match node.term {
+    :constant(value) => step is :constant(same) and identical(same, value)
+    :input(input) => step is :input(same) and identical(same, input)
+    :unary(operation, a) => step is :unary(same, i) and same == operation and is_at(a, nodes, i)
+    :binary(operation, a, b) => step is :binary(same, i, j)
+      and same == operation
+      and is_at(a, nodes, i)
+      and is_at(b, nodes, j)
+    :branch(test, a, b) => step is :branch(i, j, k)
+      and is_at(test, nodes, i)
+      and is_at(a, nodes, j)
+      and is_at(b, nodes, k)
+    :given(a, b) => step is :given(i, j) and is_at(a, nodes, i) and is_at(b, nodes, j)
+  }
+}
+
+spec fn is_at(node: Frozen<Node>, nodes: [Frozen<Node>], at: Int) -> Bool {
+  0 <= at < nodes.size and identical(nodes[at], node)
+}
+
+spec fn are_distinct(nodes: [Frozen<Node>]) -> Bool {
+  every j in 0..nodes.size {
+    every i in 0..j { nodes[i].fingerprint != nodes[j].fingerprint }
+  }
 }
 
 fn condition_of(step: Step) -> Size? {
   if step is :given(_, condition) { condition } else { none }
 }
 
-// A node on the way down from the root, and how many of its operands have been looked at.
-data Visit { node: Frozen<Node>, seen: Size = 0 }
-
 // This keeps its own stack, since a total that's built in a loop is as deep as the loop is long.
-fn flatten(root: Frozen<Node>) -> List<Step> {
-  claim is_in_order(result) and not result.is_empty()
-  claim terminates
+fn flatten(root: Frozen<Node>) -> (List<Step>, ProofOnly<List<Frozen<Node>>>) {
+  claim is_in_order(result.0) and not result.0.is_empty() and result.1.size == result.0.size
+  claim if has_no_collision(root) { is_flattening(result.0, result.1, root) }
 
   var steps = List<Step>(), positions = Map<Fingerprint, Size>()
-  var path: List<Visit> = [Visit { node: root }]
-  while path.pop() is some(Visit { node, seen }) {
-    invariant is_in_order(steps) and not (steps.is_empty() and path.is_empty())
-    invariant every _, position in positions { position < steps.size }
-    invariant is_path(path, positions)
-    decreases path.sum(visit => passes_left(visit.node, visit.seen))
+  var nodes: ProofOnly<List<Frozen<Node>>> = proof_only([])
+  var path: List<Frozen<Node>> = [root]
+  while path.pop() is some(node) {
+    invariant is_in_order(steps) and nodes.size == steps.size
+    invariant if path.is_empty() {
+      is_at(root, nodes, nodes.size - 1)
+    } else {
+      identical(path[0], root)
+    }
 
-    if node.term.operands().get(seen) is some(operand) {
-      path.push(Visit { node, seen: seen + 1 })
-      if not positions.has(operand.fingerprint) { path.push(Visit { node: operand }) }
+    invariant every fingerprint, at in positions {
+      at < nodes.size and nodes[at].fingerprint == fingerprint
+    }
+
+    invariant every placed in nodes { is_part(placed, root) and positions.has(placed.fingerprint) }
+    invariant every open in path { is_part(open, root) }
+
+    // The path only leads down, so it's never longer than the formula is deep.
+    invariant every j in 0..path.size {
+      every i in 0..j { height(path[j]) < height(path[i]) }
+    }
+
+    invariant if has_no_collision(root) {
+      are_distinct(nodes) and every open in path { not positions.has(open.fingerprint) }
+    }
+
+    invariant if has_no_collision(root) {
+      every at, placed in nodes { stands_for(steps[at], placed, nodes) }
+    }
+
+    // Each pass adds a step or goes deeper. The limit here is just that of any list, and it's the
+    // invariants that say how far each can really go: one step for each distinct part.
+    decreases (Size.largest() - steps.size, Size.largest() - path.size)
+
+    operands = node.term.operands()
+    if operands.first_where(operand => not positions.has(operand.fingerprint)) is some(missing) {
+      prove is_operand(missing, node) and height(missing) < height(node)
+      proof operand_is_part(missing, node, root)
+      path.push(node)
+      path.push(missing)
       continue
     }
 
-    prove if node.term.operands().get(0) is some(operand) { positions.has(operand.fingerprint) }
-    prove if node.term.operands().get(1) is some(operand) { positions.has(operand.fingerprint) }
-    prove if node.term.operands().get(2) is some(operand) { positions.has(operand.fingerprint) }
     step = step_of(node, positions)
+    prove every operand in operands { is_part(operand, root) } by {
+      operand_is_part(operand, node, root)
+    }
+
+    prove if has_no_collision(root) { stands_for(step, node, nodes) }
     positions[node.fingerprint] = steps.size
     steps.push(step)
+    nodes = proof_only(nodes + [node])
   }
 
-  steps
+  (steps, nodes)
 }
 
 // Returns the node's operation, with each operand replaced by the position of its step.
@@ -78,40 +155,6 @@ fn step_of(node: Frozen<Node>, positions: Map<Fingerprint, Size>) -> Step {
     :branch(test, a, b) =>
       :branch(positions[test.fingerprint], positions[a.fingerprint], positions[b.fingerprint])
     :given(a, condition) => :given(positions[a.fingerprint], positions[condition.fingerprint])
-  }
-}
-
-// True if every operand that's been looked at has a step, or else is the next node on the path.
-spec fn is_path(path: [Visit], positions: Map<Fingerprint, Size>) -> Bool {
-  every depth, visit in path {
-    every at in 0..visit.seen {
-      visit.node.term.operands().get(at) is some(operand)
-        and if at == visit.seen - 1 and depth + 1 < path.size {
-          identical(operand, path[depth + 1].node)
-        } else {
-          positions.has(operand.fingerprint)
-        }
-    }
-  }
-}
-
-// How many more passes of the loop a visit would take if nothing were shared.
-spec fn passes_left(node: Frozen<Node>, seen: Int) -> Int {
-  decreases (height(node), 3 - seen)
-  claim result >= 1
-
-  operand = node.term.operands().get(seen) else return 1
-  1 + passes_left(operand, 0) + passes_left(node, seen + 1)
-}
-
-spec fn height(node: Frozen<Node>) -> Int {
-  claim result >= 0
-
-  match node.term {
-    :constant(_) | :input(_) => 0
-    :unary(_, a) => 1 + height(a)
-    :binary(_, a, b) | :given(a, b) => 1 + max(height(a), height(b))
-    :branch(test, a, b) => 1 + max(height(test), max(height(a), height(b)))
   }
 }
 
