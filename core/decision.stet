@@ -2,8 +2,9 @@
 
 import ./evidence { Answer, Risk, Threshold, judge }
 import ./graph { Node }
+import ./input { batch_size }
 import ./problem { Problem }
-import ./worlds { Worlds, batch_size }
+import ./worlds { Worlds }
 
 // Each world that was drawn is in just one of the three counts.
 pub data Decision { answer: Answer, happened: Int, did_not: Int, excluded: Int }

@@ -3,6 +3,7 @@
 import ./graph {
   Fingerprint, Node, Term, has_no_collision, height, is_operand, is_part, operand_is_part,
 }
+import ./meaning { is_condition }
 import ./problem { Problem }
 
 // A step refers to its operands by their positions in the plan.
@@ -195,5 +196,50 @@ pub spec fn reads_below(step: Step, position: Int) -> Bool {
     :unary(_, a) => a < position
     :binary(_, a, b) | :given(a, b) => a < position and b < position
     :branch(test, a, b) => test < position and a < position and b < position
+  }
+}
+
+// A plan's conditions are exactly its formula's.
+pub proof fn has_the_conditions(plan: Plan, root: Frozen<Node>) {
+  require is_flattening(plan.steps, plan.nodes, root)
+
+  claim every at in plan.conditions { is_condition(plan.nodes[at], root) }
+  claim every event: Frozen<Node> {
+    if is_condition(event, root) {
+      any at in plan.conditions { identical(plan.nodes[at], event) }
+    }
+  }
+
+  prove every part: Frozen<Node> {
+    if is_part(part, root) {
+      any node in plan.nodes { identical(node, part) }
+    }
+  } by {
+    has_every_part(plan, root, plan.nodes.size - 1, part)
+  }
+}
+
+proof fn has_every_part(plan: Plan, root: Frozen<Node>, at: Int, part: Frozen<Node>) {
+  require is_flattening(plan.steps, plan.nodes, root), 0 <= at < plan.nodes.size
+  decreases at
+
+  claim if is_part(part, plan.nodes[at]) {
+    any node in plan.nodes { identical(node, part) }
+  }
+
+  prove stands_for(plan.steps[at], plan.nodes[at], plan.nodes) and reads_below(plan.steps[at], at)
+
+  match plan.steps[at] {
+    :constant(_) | :input(_) => {}
+    :unary(_, a) => has_every_part(plan, root, a, part)
+    :binary(_, a, b) | :given(a, b) => {
+      has_every_part(plan, root, a, part)
+      has_every_part(plan, root, b, part)
+    }
+    :branch(test, a, b) => {
+      has_every_part(plan, root, test, part)
+      has_every_part(plan, root, a, part)
+      has_every_part(plan, root, b, part)
+    }
   }
 }

@@ -3,8 +3,9 @@
 import sorted/numbers
 import ./graph { Node }
 import ./histogram { Histogram, between, is_ascending, spanning }
+import ./input { batch_size }
 import ./problem { Problem }
-import ./worlds { Worlds, batch_size }
+import ./worlds { Worlds }
 
 pub type Samples {
   pub readonly values: List<F64>,  // There's one for each kept world, from lowest to highest.

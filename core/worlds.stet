@@ -3,38 +3,35 @@
 // Worlds are drawn a batch at a time, and each step of the plan fills a column with its values in
 // that batch. An input has one step, so everything that uses it reads the same column.
 
-import random
-import sha256
-import ./graph { Node }
+import ./graph { Node, has_no_collision }
+import ./input { Column, batch_size }
+import ./meaning { is_first_undefined, is_kept, is_undefined, kept_values, value_in }
 import ./operation { Binary, branch, truth }
-import ./plan { Plan, Step, reads_below }
+import ./plan { Plan, Step, has_the_conditions, is_flattening, reads_below, stands_for }
 import ./problem { Problem }
-
-// Changing this changes the worlds that a seed gives.
-pub const batch_size = 64
 
 pub type BatchCount = Int where 1 <= it <= batch_size
 
-type Column = [F64; batch_size]
-
 pub type Worlds {
+  pub readonly formula: ProofOnly<Frozen<Node>>,
+  pub readonly seed: ProofOnly<Int>,
   plan: Plan,
   input_seeds: List<u64>,  // These and the columns have the same positions as the steps.
   columns: List<Column>,
 }
   claim @input_seeds.size == @plan.steps.size and @columns.size == @plan.steps.size
+  claim if has_no_collision(@formula) { is_flattening(@plan.steps, @plan.nodes, @formula) }
+  claim every at, step in @plan.steps {
+    if step is :input(input) { @input_seeds[at] == input.own_seed(@seed) }
+  }
 
 pub fn Worlds.new(formula: Frozen<Node>, seed: Int) -> Worlds fails Problem {
-  plan = Plan.new(formula)
-  input_seeds = plan.steps.map(step => input_seed(step, seed))
-  columns = List.filled(plan.steps.size, [0.0; batch_size])
-  Worlds { plan, input_seeds, columns }
-}
+  claim if succeeds { identical(result.formula, formula) and result.seed == seed }
 
-// An input's random numbers depend on its name, and not on its place in a formula. So it has the
-// same value in a world whichever formula asks.
-fn input_seed(step: Step, seed: Int) -> u64 {
-  if step is :input(input) { sha256.sha256("{seed};{input.name}").load_le64(0) } else { 0 }
+  plan = Plan.new(formula)
+  input_seeds = plan.steps.map(step => if step is :input(input) { input.own_seed(seed) } else { 0 })
+  columns = List.filled(plan.steps.size, [0.0; batch_size])
+  Worlds { formula: proof_only(formula), seed: proof_only(seed), plan, input_seeds, columns }
 }
 
 // Draws the first `count` worlds of a batch, and returns the formula's value in each one that's
@@ -48,14 +45,40 @@ pub fn Worlds.draw(edit self, batch: Int, count: BatchCount) -> List<F64> fails 
 
   claim if succeeds { identical(result, @kept_values(count)) }
   claim fails == any world in 0..count { @is_kept(world) and @is_undefined(world) }
+  claim identical(@formula, old @formula) and @seed == old @seed
+
+  // The same is true of the formula itself.
+  spec start = batch * batch_size
+
+  claim if succeeds and has_no_collision(@formula) {
+    identical(result, kept_values(@formula, @seed, start, start + count))
+      and every world in start..start + count { not is_undefined(@formula, @seed, world) }
+  }
+
+  claim if fails problem and has_no_collision(@formula) {
+    problem is :undefined_in_world(world)
+      and is_first_undefined(world, @formula, @seed, start, start + count)
+  }
 
   @evaluate(batch, count)
+  prove if has_no_collision(@formula) {
+    every world in 0..count { @agrees(world, start + world) }
+  } by {
+    prove every world in 0..count { @agrees(world, start + world) } by {
+      columns_agree(self, world, start + world)
+    }
+  }
 
   var values = List<F64>()
   values.reserve(count)
   for world in 0..count {
     invariant identical(values, @kept_values(world))
+    invariant if has_no_collision(@formula) {
+      identical(values, kept_values(@formula, @seed, start, start + world))
+        and every earlier in start..start + world { not is_undefined(@formula, @seed, earlier) }
+    }
 
+    prove if has_no_collision(@formula) { @agrees(world, start + world) }
     conditions = @all_conditions(world)
     if conditions == 0.0 { continue }
 
@@ -92,6 +115,26 @@ spec fn Worlds.kept_values(self, count: Int) -> [F64] {
     .map(world => @columns[@columns.size - 1][world])
 }
 
+// True if one of the latest batch's worlds turned out as the formula means this world to.
+spec fn Worlds.agrees(self, in_batch: Int, world: Int) -> Bool {
+  require 0 <= in_batch < batch_size
+
+  identical(@columns[@columns.size - 1][in_batch], value_in(@formula, @seed, world))
+    and @is_kept(in_batch) == is_kept(@formula, @seed, world)
+    and (@is_kept(in_batch) and @is_undefined(in_batch)) == is_undefined(@formula, @seed, world)
+}
+
+proof fn columns_agree(worlds: Worlds, in_batch: Int, world: Int) {
+  require 0 <= in_batch < batch_size, has_no_collision(worlds.formula)
+  require every at, node in worlds.plan.nodes {
+    identical(worlds.columns[at][in_batch], value_in(node, worlds.seed, world))
+  }
+
+  claim worlds.agrees(in_batch, world)
+
+  has_the_conditions(worlds.plan, worlds.formula)
+}
+
 // Returns the value of the event that every condition holds, in a world of the latest batch.
 fn Worlds.all_conditions(self, world: Size) -> F64 {
   require world < batch_size
@@ -107,13 +150,42 @@ fn Worlds.all_conditions(self, world: Size) -> F64 {
 }
 
 fn Worlds.evaluate(edit self, batch: Int, count: BatchCount) {
-  claim identical(@plan, old @plan)
+  proved require 0 <= batch <= Int.max_value() / batch_size
+
+  claim identical(self, Worlds { ..old self, columns: @columns })
+  claim if has_no_collision(@formula) {
+    every at, node in @plan.nodes {
+      every world in 0..count {
+        identical(@columns[at][world], value_in(node, @seed, batch * batch_size + world))
+      }
+    }
+  }
+
   claim every at, step in @plan.steps {
     every world in 0..count { follows(@columns[at][world], step, @columns[..at], world) }
   }
 
   for at, step in @plan.steps {
+    invariant if has_no_collision(@formula) {
+      every done in 0..at {
+        every world in 0..count {
+          identical(
+            @columns[done][world],
+            value_in(@plan.nodes[done], @seed, batch * batch_size + world),
+          )
+        }
+      }
+    }
+
     fill(edit @columns[at][..count], step, @columns[..at], @input_seeds[at], batch)
+    prove if has_no_collision(@formula) { stands_for(step, @plan.nodes[at], @plan.nodes) }
+    prove if has_no_collision(@formula) {
+      every world in 0..count {
+        identical(@columns[at][world], value_in(@plan.nodes[at], @seed, batch * batch_size + world))
+      }
+    } by {
+      cases step
+    }
   }
 }
 
@@ -122,13 +194,11 @@ fn fill(edit values: [F64], step: Step, earlier: [Column], seed: u64, batch: Int
   proved require reads_below(step, earlier.size)
 
   claim every world in 0..values.size { follows(values[world], step, earlier, world) }
+  claim if step is :input(input) { identical(values, input.draw(seed, batch)[..values.size]) }
 
   match step {
     :constant(value) => values.fill(value)
-    :input(input) => {
-      var rng = random.stream(seed, batch)
-      input.distribution.fill(edit values, edit rng)
-    }
+    :input(input) => values.copy_from(input.draw(seed, batch)[..values.size])
     :given(a, _) => values.copy_from(earlier[a][..values.size])
     :unary(operation, a) => {
       for world in 0..values.size { values[world] = operation.apply(earlier[a][world]) }

@@ -1,0 +1,59 @@
+// What a formula means, one world at a time. The claims compare the package's answers with these
+// definitions, which know nothing of steps or stages, and are never run.
+
+import ./graph { Node, is_part }
+import ./operation { branch }
+
+// Worlds are numbered from 0, and each seed has its own.
+pub spec fn value_in(formula: Frozen<Node>, seed: Int, world: Int) -> F64 {
+  match formula.term {
+    :constant(value) => value
+    :input(input) => input.value_in(seed, world)
+    :unary(operation, a) => operation.apply(value_in(a, seed, world))
+    :binary(operation, a, b) => operation.apply(value_in(a, seed, world), value_in(b, seed, world))
+    :branch(test, a, b) =>
+      branch(value_in(test, seed, world), value_in(a, seed, world), value_in(b, seed, world))
+    :given(a, _) => value_in(a, seed, world)
+  }
+}
+
+// True if this is the condition of a `given` anywhere in the formula.
+pub spec fn is_condition(event: Frozen<Node>, formula: Frozen<Node>) -> Bool {
+  any part: Frozen<Node> {
+    is_part(part, formula) and part.term is :given(_, condition) and identical(condition, event)
+  }
+}
+
+pub spec fn is_kept(formula: Frozen<Node>, seed: Int, world: Int) -> Bool {
+  every event: Frozen<Node> {
+    if is_condition(event, formula) { value_in(event, seed, world) != 0.0 }
+  }
+}
+
+// True if the world is kept, but the formula or one of its conditions has no value there.
+pub spec fn is_undefined(formula: Frozen<Node>, seed: Int, world: Int) -> Bool {
+  is_kept(formula, seed, world)
+    and (value_in(formula, seed, world).is_nan() or any event: Frozen<Node> {
+      is_condition(event, formula) and value_in(event, seed, world).is_nan()
+    })
+}
+
+// True if this is the first world from `start` up to `end` that's undefined.
+pub spec fn is_first_undefined(
+  world: Int,
+  formula: Frozen<Node>,
+  seed: Int,
+  start: Int,
+  end: Int,
+) -> Bool {
+  start <= world < end
+    and is_undefined(formula, seed, world)
+    and every earlier in start..world { not is_undefined(formula, seed, earlier) }
+}
+
+// The formula's value in each kept world from `start` up to `end`.
+pub spec fn kept_values(formula: Frozen<Node>, seed: Int, start: Int, end: Int) -> [F64] {
+  range_list(start, end)
+    .filter(world => is_kept(formula, seed, world))
+    .map(world => value_in(formula, seed, world))
+}
