@@ -19,8 +19,19 @@ pub type Term<Link: Owned> =
 pub type Fingerprint = [u8; 32]
 
 pub type Node { pub readonly term: Term<Frozen<Node>>, pub readonly fingerprint: Fingerprint }
+  claim known_fingerprint(@term) == @fingerprint
 
 pub fn node(take term: Term<Frozen<Node>>) -> Frozen<Node> {
+  claim identical(result.term, term)
+
+  fingerprint = fingerprint_of(term)
+  Frozen.of(Node { term, fingerprint })
+}
+
+// To a proof this is none if the hashing runs out of memory, so a claim needn't assume otherwise.
+fn known_fingerprint(term: Term<Frozen<Node>>) -> Fingerprint? { fingerprint_of(term) }
+
+fn fingerprint_of(term: Term<Frozen<Node>>) -> Fingerprint {
   var hash = Sha256.new()
   match term {
     :constant(value) => hash.add("constant {value.bits()};")
@@ -39,7 +50,7 @@ pub fn node(take term: Term<Frozen<Node>>) -> Frozen<Node> {
 
   for operand in term.operands() { hash.add(operand.fingerprint) }
 
-  Frozen.of(Node { term, fingerprint: hash.digest() })
+  hash.digest()
 }
 
 pub fn Term.operands<Link: Owned + Copy>(self) -> List<Link> {

@@ -17,6 +17,23 @@ pub spec fn value_in(formula: Frozen<Node>, seed: Int, world: Int) -> F64 {
   }
 }
 
+// True if the formula gives this name two different distributions.
+pub spec fn has_conflict(formula: Frozen<Node>, name: Text) -> Bool {
+  any a: Frozen<Node> {
+    any b: Frozen<Node> {
+      is_part(a, formula) and is_part(b, formula) and conflict(a, b, name)
+    }
+  }
+}
+
+pub spec fn conflict(a: Frozen<Node>, b: Frozen<Node>, name: Text) -> Bool {
+  a.term is :input(one)
+    and b.term is :input(other)
+    and one.name == name
+    and other.name == name
+    and not identical(one.distribution, other.distribution)
+}
+
 // True if this is the condition of a `given` anywhere in the formula.
 pub spec fn is_condition(event: Frozen<Node>, formula: Frozen<Node>) -> Bool {
   any part: Frozen<Node> {

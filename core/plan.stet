@@ -3,7 +3,7 @@
 import ./graph {
   Fingerprint, Node, Term, has_no_collision, height, is_operand, is_part, operand_is_part,
 }
-import ./meaning { is_condition }
+import ./meaning { conflict, has_conflict, is_condition }
 import ./problem { Problem }
 
 // A step refers to its operands by their positions in the plan.
@@ -32,11 +32,31 @@ pub type Plan {
 
 pub fn Plan.new(root: Frozen<Node>) -> Plan fails Problem {
   claim if succeeds and has_no_collision(root) { is_flattening(result.steps, result.nodes, root) }
+  claim if succeeds and has_no_collision(root) {
+    every name: Text { not has_conflict(root, name) }
+  }
+
+  claim if fails problem {
+    problem is :conflicting_inputs(name) and if has_no_collision(root) { has_conflict(root, name) }
+  }
 
   (steps, nodes) = flatten(root)
-  if repeated_name(steps) is some(name) { fail :conflicting_inputs(name) }
+  if repeated_name(steps) is some(name) {
+    prove if has_no_collision(root) { has_conflict(root, name) } by {
+      repeat_is_conflict(steps, nodes, root, name)
+    }
 
-  Plan { steps, conditions: steps.filter_map(condition_of), nodes }
+    fail :conflicting_inputs(name)
+  }
+
+  plan = Plan { steps, conditions: steps.filter_map(condition_of), nodes }
+  prove if has_no_collision(root) {
+    every name: Text { not has_conflict(root, name) }
+  } by {
+    has_no_conflict(plan, root)
+  }
+
+  plan
 }
 
 // True if the nodes are distinct parts of the formula, the last is all of it, and each step is the
@@ -162,11 +182,20 @@ fn step_of(node: Frozen<Node>, positions: Map<Fingerprint, Size>) -> Step {
 // Equal inputs share a step, so a name that's repeated has two different distributions.
 fn repeated_name(steps: [Step]) -> Text? {
   claim if result is none { has_distinct_names(steps) }
+  claim if result is some(name) {
+    any j in 0..steps.size {
+      is_named(steps[j], name) and any i in 0..j { is_named(steps[i], name) }
+    }
+  }
 
   var names = Set<Text>()
   for at, step in steps {
     invariant every seen in steps[..at] {
       if seen is :input(known) { names.has(known.name) }
+    }
+
+    invariant every name in names {
+      any i in 0..at { is_named(steps[i], name) }
     }
 
     :input(input) = step else continue
@@ -176,6 +205,8 @@ fn repeated_name(steps: [Step]) -> Text? {
 
   none
 }
+
+spec fn is_named(step: Step, name: Text) -> Bool { step is :input(input) and input.name == name }
 
 spec fn has_distinct_names(steps: [Step]) -> Bool {
   every i in 0..steps.size {
@@ -209,6 +240,37 @@ pub proof fn has_the_conditions(plan: Plan, root: Frozen<Node>) {
       any at in plan.conditions { identical(plan.nodes[at], event) }
     }
   }
+
+  prove every part: Frozen<Node> {
+    if is_part(part, root) {
+      any node in plan.nodes { identical(node, part) }
+    }
+  } by {
+    has_every_part(plan, root, plan.nodes.size - 1, part)
+  }
+}
+
+proof fn repeat_is_conflict(steps: [Step], nodes: [Frozen<Node>], root: Frozen<Node>, name: Text) {
+  require is_flattening(steps, nodes, root)
+  require any j in 0..steps.size {
+    is_named(steps[j], name) and any i in 0..j { is_named(steps[i], name) }
+  }
+
+  claim has_conflict(root, name)
+
+  prove every j in 0..steps.size {
+    every i in 0..j {
+      if is_named(steps[i], name) and is_named(steps[j], name) {
+        conflict(nodes[i], nodes[j], name)
+      }
+    }
+  }
+}
+
+proof fn has_no_conflict(plan: Plan, root: Frozen<Node>) {
+  require is_flattening(plan.steps, plan.nodes, root)
+
+  claim every name: Text { not has_conflict(root, name) }
 
   prove every part: Frozen<Node> {
     if is_part(part, root) {

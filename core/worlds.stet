@@ -5,7 +5,7 @@
 
 import ./graph { Node, has_no_collision }
 import ./input { Column, batch_size }
-import ./meaning { is_first_undefined, is_kept, is_undefined, kept_values, value_in }
+import ./meaning { has_conflict, is_first_undefined, is_kept, is_undefined, kept_values, value_in }
 import ./operation { Binary, branch, truth }
 import ./plan { Plan, Step, has_the_conditions, is_flattening, reads_below, stands_for }
 import ./problem { Problem }
@@ -27,6 +27,14 @@ pub type Worlds {
 
 pub fn Worlds.new(formula: Frozen<Node>, seed: Int) -> Worlds fails Problem {
   claim if succeeds { identical(result.formula, formula) and result.seed == seed }
+  claim if succeeds and has_no_collision(formula) {
+    every name: Text { not has_conflict(formula, name) }
+  }
+
+  claim if fails problem {
+    problem is :conflicting_inputs(name)
+      and if has_no_collision(formula) { has_conflict(formula, name) }
+  }
 
   plan = Plan.new(formula)
   input_seeds = plan.steps.map(step => if step is :input(input) { input.own_seed(seed) } else { 0 })
