@@ -11,9 +11,10 @@ must terminate
 import ./core/decision
 import ./core/distribution { Bell, Distribution, Range, Triangle }
 import ./core/evidence
-import ./core/graph { Node }
+import ./core/graph { Node, has_no_collision }
 import ./core/histogram
 import ./core/input as inputs
+import ./core/meaning { has_problem }
 import ./core/operation { Binary, Unary }
 import ./core/problem
 import ./core/samples
@@ -161,6 +162,16 @@ pub fn Event.given(self, condition: Event) -> Event {
 pub fn Quantity.sample(self, worlds: Int = 10_000, seed: Int = 0) -> Samples fails Problem {
   claim if succeeds {
     result.excluded >= 0 and result.values.size + result.excluded == worlds
+  }
+
+  claim if succeeds and has_no_collision(@node) {
+    samples.is_drawn_from(result, @node, seed, worlds)
+  }
+
+  // It only fails for a good reason.
+  claim (fails :bad_question(_)) == (worlds < 1)
+  claim if fails problem and worlds >= 1 and has_no_collision(@node) {
+    has_problem(@node, seed, worlds, problem)
   }
 
   samples.draw(@node, worlds, seed)

@@ -3,6 +3,7 @@
 
 import ./graph { Node, is_part }
 import ./operation { branch }
+import ./problem { Problem }
 
 // Worlds are numbered from 0, and each seed has its own.
 pub spec fn value_in(formula: Frozen<Node>, seed: Int, world: Int) -> F64 {
@@ -73,4 +74,42 @@ pub spec fn kept_values(formula: Frozen<Node>, seed: Int, start: Int, end: Int) 
   range_list(start, end)
     .filter(world => is_kept(formula, seed, world))
     .map(world => value_in(formula, seed, world))
+}
+
+// How many of the first `count` worlds violate a condition.
+pub spec fn excluded_count(formula: Frozen<Node>, seed: Int, count: Int) -> Int {
+  range_list(0, count).count(world => not is_kept(formula, seed, world))
+}
+
+// True if no name has two distributions, and none of the first `count` worlds is undefined.
+pub spec fn is_sound(formula: Frozen<Node>, seed: Int, count: Int) -> Bool {
+  (every name: Text { not has_conflict(formula, name) })
+    and every world in 0..count { not is_undefined(formula, seed, world) }
+}
+
+// True if the formula really has this problem, in its first `count` worlds.
+pub spec fn has_problem(formula: Frozen<Node>, seed: Int, count: Int, problem: Problem) -> Bool {
+  match problem {
+    :conflicting_inputs(name) => has_conflict(formula, name)
+    :undefined_in_world(world) => is_first_undefined(world, formula, seed, 0, count)
+    :all_excluded(drawn) => drawn == count and excluded_count(formula, seed, count) == count
+    :bad_input(_) | :bad_question(_) => false
+  }
+}
+
+pub proof fn kept_values_join(formula: Frozen<Node>, seed: Int, middle: Int, end: Int) {
+  require 0 <= middle <= end
+
+  claim identical(
+    kept_values(formula, seed, 0, end),
+    kept_values(formula, seed, 0, middle) + kept_values(formula, seed, middle, end),
+  )
+
+  range_list_join(0, middle, end)
+}
+
+pub proof fn kept_or_excluded(formula: Frozen<Node>, seed: Int, count: Int) {
+  require count >= 0
+
+  claim kept_values(formula, seed, 0, count).size + excluded_count(formula, seed, count) == count
 }

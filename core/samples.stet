@@ -1,9 +1,12 @@
 // A quantity's values in many worlds.
 
 import sorted/numbers
-import ./graph { Node }
+import ./graph { Node, has_no_collision }
 import ./histogram { Histogram, between, is_ascending, spanning }
 import ./input { batch_size }
+import ./meaning {
+  excluded_count, has_problem, is_sound, kept_or_excluded, kept_values, kept_values_join,
+}
 import ./problem { Problem }
 import ./worlds { Worlds }
 
@@ -18,17 +21,41 @@ pub fn draw(formula: Frozen<Node>, count: Int, seed: Int) -> Samples fails Probl
     result.excluded >= 0 and result.values.size + result.excluded == count
   }
 
-  if count < 1 { fail :bad_question("a sample must have at least 1 world") }
-
-  var source = Worlds.new(formula, seed), values = List<F64>()
-  for drawn in 0..count by batch_size {
-    values.append(source.draw(drawn / batch_size, min(batch_size, count - drawn)))
+  claim (fails :bad_question(_)) == (count < 1)
+  claim if succeeds and has_no_collision(formula) { is_drawn_from(result, formula, seed, count) }
+  claim if fails problem and count >= 1 and has_no_collision(formula) {
+    has_problem(formula, seed, count, problem)
   }
 
+  if count < 1 { fail :bad_question("a sample must have at least 1 world") }
+
+  var source = Worlds.new(formula, seed), values = List<F64>(), drawn = 0
+  while drawn < count {
+    invariant 0 <= values.size <= drawn <= count and (drawn % batch_size == 0 or drawn == count)
+    invariant identical(source.formula, formula) and source.seed == seed
+    invariant values.all(value => not value.is_nan())
+    invariant if has_no_collision(formula) {
+      identical(values, kept_values(formula, seed, 0, drawn)) and is_sound(formula, seed, drawn)
+    }
+
+    stage = min(batch_size, count - drawn)
+    proof kept_values_join(formula, seed, drawn, drawn + stage)
+    values.append(source.draw(drawn / batch_size, stage))
+    drawn += stage
+  }
+
+  proof kept_or_excluded(formula, seed, count)
   if values.is_empty() { fail :all_excluded(count) }
 
   sort(edit values)
   Samples { values, excluded: count - values.size }
+}
+
+// True if these are exactly the formula's first `count` worlds, and nothing is wrong with them.
+pub spec fn is_drawn_from(samples: Samples, formula: Frozen<Node>, seed: Int, count: Int) -> Bool {
+  is_permutation(samples.values, kept_values(formula, seed, 0, count))
+    and samples.excluded == excluded_count(formula, seed, count)
+    and is_sound(formula, seed, count)
 }
 
 fn sort(edit values: [F64]) {
