@@ -196,6 +196,20 @@ pub fn Event.is_more_likely_than(
     result.answer == evidence.judge(result.happened, result.did_not, threshold, risk)
   }
 
+  // The counts are those of the worlds that it drew, and it drew no stage that it didn't need.
+  claim if succeeds and has_no_collision(@node) {
+    decision.is_counted_from(result, @node, seed)
+      and decision.is_open_until(result.drawn(), @node, threshold, risk, seed)
+  }
+
+  // It only fails for a good reason.
+  spec is_valid = 0.0 <= threshold <= 1.0 and 0.0 < risk < 1.0 and budget >= 0
+
+  claim (fails :bad_question(_)) == not is_valid
+  claim if fails problem and is_valid and has_no_collision(@node) {
+    decision.is_stopped_by(problem, @node, threshold, risk, budget, seed)
+  }
+
   if not 0.0 <= threshold <= 1.0 { fail :bad_question("a threshold must be from 0 to 1") }
   if not 0.0 < risk < 1.0 { fail :bad_question("a risk must be above 0 and below 1") }
   if budget < 0 { fail :bad_question("a budget must not be negative") }

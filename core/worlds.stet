@@ -53,6 +53,7 @@ pub fn Worlds.draw(edit self, batch: Int, count: BatchCount) -> List<F64> fails 
 
   claim if succeeds { identical(result, @kept_values(count)) }
   claim fails == any world in 0..count { @is_kept(world) and @is_undefined(world) }
+  claim if fails problem { problem is :undefined_in_world(_) }
   claim identical(@formula, old @formula) and @seed == old @seed
 
   // The same is true of the formula itself.
