@@ -8,6 +8,8 @@ pub module
 must not panic
 must terminate
 
+part laws
+
 import ./core/decision
 import ./core/distribution { Bell, Distribution, Range, Triangle }
 import ./core/evidence

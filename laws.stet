@@ -1,0 +1,104 @@
+// The spec's promises, about formulas that are built by the calls that a user makes.
+
+part of uncertain
+
+// Any value minus itself is exactly zero in every kept world. If it's infinite, the question fails.
+pub proof fn minus_itself_is_zero(x: Quantity, worlds: Int, seed: Int) {
+  require has_no_collision(x.minus(x).node)
+
+  claim if x.minus(x).sample(worlds, seed) returns difference {
+    every value in difference.values { value == 0.0 }
+  }
+
+  spec formula = x.minus(x).node
+  prove formula.term is :binary(:subtract, a, b) and identical(a, x.node) and identical(b, x.node)
+  if x.minus(x).sample(worlds, seed) returns difference {
+    prove every world in 0..worlds {
+      if meaning.is_kept(formula, seed, world) { meaning.value_in(formula, seed, world) == 0.0 }
+    } by {
+      zero_or_undefined(formula, x.node, seed, world)
+    }
+
+    permutation_all(
+      difference.values,
+      meaning.kept_values(formula, seed, 0, worlds),
+      value => value == 0.0,
+    )
+  }
+}
+
+proof fn zero_or_undefined(difference: Frozen<Node>, x: Frozen<Node>, seed: Int, world: Int) {
+  require difference.term is :binary(:subtract, a, b) and identical(a, x) and identical(b, x)
+
+  spec value = meaning.value_in(difference, seed, world)
+
+  claim if meaning.value_in(x, seed, world).is_finite() { value == 0.0 } else { value.is_nan() }
+}
+
+// If a quantity's values are finite, subtracting it from itself does get an answer, in those
+// worlds.
+pub proof fn minus_itself_has_a_value(x: Quantity, worlds: Int, seed: Int) {
+  require has_no_collision(x.minus(x).node)
+
+  claim if x.sample(worlds, seed) returns own and own.values.all(value => value.is_finite()) {
+    x.minus(x).sample(worlds, seed) returns difference and difference.excluded == own.excluded
+  }
+
+  spec formula = x.minus(x).node
+  prove formula.term is :binary(:subtract, a, b) and identical(a, x.node) and identical(b, x.node)
+  prove every part: Frozen<Node> {
+    graph.is_part(part, formula) == (identical(part, formula) or graph.is_part(part, x.node))
+  }
+
+  prove has_no_collision(x.node)
+  prove every event: Frozen<Node> {
+    meaning.is_condition(event, formula) == meaning.is_condition(event, x.node)
+  }
+
+  prove every name: Text {
+    meaning.has_conflict(formula, name) == meaning.has_conflict(x.node, name)
+  }
+
+  prove every world in 0..worlds {
+    meaning.is_kept(formula, seed, world) == meaning.is_kept(x.node, seed, world)
+  }
+
+  prove meaning.excluded_count(formula, seed, worlds)
+    == meaning.excluded_count(x.node, seed, worlds)
+  if x.sample(worlds, seed) returns own and own.values.all(value => value.is_finite()) {
+    permutation_all(
+      meaning.kept_values(x.node, seed, 0, worlds),
+      own.values,
+      value => value.is_finite(),
+    )
+    prove every world in 0..worlds {
+      if meaning.is_kept(x.node, seed, world) { meaning.value_in(x.node, seed, world).is_finite() }
+    }
+
+    prove meaning.is_sound(formula, seed, worlds)
+  }
+}
+
+// A value that a condition rules out never turns up in a sample.
+pub proof fn excluded_values_never_appear(x: Quantity, limit: F64, worlds: Int, seed: Int) {
+  require has_no_collision(x.given(x.is_above(limit)).node)
+
+  claim if x.given(x.is_above(limit)).sample(worlds, seed) returns kept {
+    every value in kept.values { value > limit }
+  }
+
+  spec formula = x.given(x.is_above(limit)).node
+  spec condition = x.is_above(limit).node
+  prove graph.is_part(formula, formula) and meaning.is_condition(condition, formula)
+  if x.given(x.is_above(limit)).sample(worlds, seed) returns kept {
+    prove every world in 0..worlds {
+      if meaning.is_kept(formula, seed, world) { meaning.value_in(formula, seed, world) > limit }
+    }
+
+    permutation_all(
+      kept.values,
+      meaning.kept_values(formula, seed, 0, worlds),
+      value => value > limit,
+    )
+  }
+}
