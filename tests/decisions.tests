@@ -79,3 +79,15 @@ test "a question's numbers are checked" {
 
   expect coin.is_more_likely_than(0.5, budget: -1) fails :bad_question(_)
 }
+
+// The risk is worked out for worlds that are independent. This tries it on the ones that are drawn.
+test "over many seeds, a tie gets an answer no more often than the risk" {
+  x = uniform("x", 0, 1)
+  tie = each(chance("x", 0.25), x.is_above(0.875).given(x.is_above(0.5)))
+  var answered = 0
+  for seed in 0..2000 {
+    if tie.is_more_likely_than(0.25, 0.2, 1000, seed).answer != :undecided { answered += 1 }
+  }
+
+  expect 20 < answered <= 400
+}

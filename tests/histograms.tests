@@ -68,3 +68,11 @@ test "a histogram needs a bin, and finite ends that are in order" {
   expect samples.histogram_between(0, 1, bins: -1) fails :bad_question(_)
   expect samples.histogram_between(0, each(-1.0, F64.infinity(), F64.nan())) fails :bad_question(_)
 }
+
+test "bins are equally wide over any range" (a: i32, b: i32, bins: BinCount) {
+  (low, high) = (F64(min(a, b)) / 7.0, F64(max(a, b)) / 7.0 + 0.001)
+  rounding = 8.0 * F64.epsilon() * max(low.abs(), high.abs())
+  for bin in exactly(0).sample(1).histogram_between(low, high, bins).bins {
+    expect (bin.high - bin.low - (high - low) / F64(bins)).abs() <= rounding
+  }
+}

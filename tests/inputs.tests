@@ -147,3 +147,19 @@ test "inputs that share a name conflict if any one parameter differs" {
     }
   }
 }
+
+// A change to these would change the answers that users have already reported.
+test "a seed gives the worlds that it always has" {
+  totals = [
+    (uniform("x", 0, 1), "48.918192"),
+    (triangular("x", 0, 1, 4), "162.786551"),
+    (normal("x", 0, 1), "-4.799278"),
+    (roughly("x", 1, 10), "381.907433"),
+    (one_of("x", [1, 20, 300]), "9773.000000"),
+    (chance("x", 0.3).choose(1, 0), "32.000000"),
+  ]
+
+  for (input, total) in totals {
+    expect input.sample(100, 7).values.sum().to_fixed(6) == total
+  }
+}
