@@ -66,11 +66,6 @@ pub proof fn minus_itself_has_a_value(x: Quantity, worlds: Int, seed: Int) {
   prove meaning.excluded_count(formula, seed, worlds)
     == meaning.excluded_count(x.node, seed, worlds)
   if x.sample(worlds, seed) returns own and own.values.all(value => value.is_finite()) {
-    permutation_all(
-      meaning.kept_values(x.node, seed, 0, worlds),
-      own.values,
-      value => value.is_finite(),
-    )
     prove every world in 0..worlds {
       if meaning.is_kept(x.node, seed, world) { meaning.value_in(x.node, seed, world).is_finite() }
     }

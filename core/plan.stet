@@ -41,13 +41,7 @@ pub fn Plan.new(root: Frozen<Node>) -> Plan fails Problem {
   }
 
   (steps, nodes) = flatten(root)
-  if repeated_name(steps) is some(name) {
-    prove if has_no_collision(root) { has_conflict(root, name) } by {
-      repeat_is_conflict(steps, nodes, root, name)
-    }
-
-    fail :conflicting_inputs(name)
-  }
+  if repeated_name(steps) is some(name) { fail :conflicting_inputs(name) }
 
   plan = Plan { steps, conditions: steps.filter_map(condition_of), nodes }
   prove if has_no_collision(root) {
@@ -250,23 +244,6 @@ pub proof fn has_the_conditions(plan: Plan, root: Frozen<Node>) {
   }
 }
 
-proof fn repeat_is_conflict(steps: [Step], nodes: [Frozen<Node>], root: Frozen<Node>, name: Text) {
-  require is_flattening(steps, nodes, root)
-  require any j in 0..steps.size {
-    is_named(steps[j], name) and any i in 0..j { is_named(steps[i], name) }
-  }
-
-  claim has_conflict(root, name)
-
-  prove every j in 0..steps.size {
-    every i in 0..j {
-      if is_named(steps[i], name) and is_named(steps[j], name) {
-        conflict(nodes[i], nodes[j], name)
-      }
-    }
-  }
-}
-
 proof fn has_no_conflict(plan: Plan, root: Frozen<Node>) {
   require is_flattening(plan.steps, plan.nodes, root)
 
@@ -288,8 +265,6 @@ proof fn has_every_part(plan: Plan, root: Frozen<Node>, at: Int, part: Frozen<No
   claim if is_part(part, plan.nodes[at]) {
     any node in plan.nodes { identical(node, part) }
   }
-
-  prove stands_for(plan.steps[at], plan.nodes[at], plan.nodes) and reads_below(plan.steps[at], at)
 
   match plan.steps[at] {
     :constant(_) | :input(_) => {}

@@ -32,8 +32,6 @@ pub fn draw(formula: Frozen<Node>, count: Int, seed: Int) -> Samples fails Probl
   var source = Worlds.new(formula, seed), values = List<F64>(), drawn = 0
   while drawn < count {
     invariant 0 <= values.size <= drawn <= count and (drawn % batch_size == 0 or drawn == count)
-    invariant identical(source.formula, formula) and source.seed == seed
-    invariant values.all(value => not value.is_nan())
     invariant if has_no_collision(formula) {
       identical(values, kept_values(formula, seed, 0, drawn)) and is_sound(formula, seed, drawn)
     }
@@ -64,9 +62,6 @@ fn sort(edit values: [F64]) {
   claim is_permutation(values, old values) and is_ascending(values)
 
   numbers.sort_floats(edit values)
-  prove is_permutation(values, old values)
-  proof permutation_all(values, old values, value => not value.is_nan())
-  prove every i in 1..values.size { values[i - 1] <= values[i] }
 }
 
 // The number of worlds that met every condition.
@@ -94,10 +89,8 @@ pub fn Samples.percentile(self, percent: F64) -> F64 fails Problem {
 
   at = rank(percent, @values.size) - 1
   spec found = @values[at]
-  prove @values[..at + 1].count(value => value <= found) == at + 1
   prove @values[at..].count(value => value < found) == 0
   prove @values.count(value => value <= found) >= at + 1
-  prove @values.count(value => value < found) <= at
   @values[at]
 }
 
