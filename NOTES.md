@@ -13,6 +13,7 @@
 5. Percentiles and histograms describe exactly the worlds that were kept. None is lost, counted twice or made up.
 6. Each input follows the distribution that I gave it, independently of the others.
 7. The same question with the same seed gets the same answer.
+8. No formula or question makes the package panic or run forever.
 
 ## Other rules
 - Excluded worlds count toward a sample's size and a decision's budget, so a condition that's never met can't make a question run forever.

@@ -86,18 +86,27 @@ A call fails with a `Problem`, which prints as a sentence.
 On one core, bench/main.stet samples the cost of a 100-task project in a million worlds in under a second. A question takes about 700 bytes for each distinct part of its formula, and a sample keeps 8 bytes for each world.
 
 ## What's proved, and what's only tested
-These are proved, for each question that gets an answer:
-- A sample's kept and excluded worlds add up to the number that you asked for.
-- A decision's counts add up to no more than its budget, and to exactly the budget if it's undecided. It draws another stage only while the counts so far are judged undecided.
-- A yes comes only if the event's share of the kept worlds was above the threshold, and a no only if it wasn't or the threshold is 1.
-- A histogram's counts add up to the number of kept worlds, and a percentile is one of the sample's values.
+core/meaning.stet says what a formula means, one world at a time: each input has one value there, and a world is kept unless it violates a condition somewhere in the formula. These are proved against that definition. **They assume that two different parts of a formula never have the same fingerprint,** which is a SHA-256 hash.
+- A sample's values are exactly the formula's values in the kept worlds, and `excluded` is the number of the others.
+- A decision's three counts are those of the first `drawn()` worlds. None is skipped, used twice or put in the wrong count, and no earlier stage would have settled the question.
+- An input has the same value in a world whichever formula or question asks, given the same seed.
+- For any quantity `x`, every value of `x.minus(x)` is zero. If `x` can be sampled and its values are finite, then `x.minus(x)` can be sampled too.
+- Every value of `x.given(x.is_above(limit))` is above the limit.
+- A question fails only if one of its numbers is out of range, one name has two distributions, a sample keeps no worlds, or a kept world is undefined, and then it names the first such world. It never gives an answer in spite of those, though a decision doesn't look past the stage that settles it.
 
-A formula is flattened into steps, which are run on a batch of worlds at a time. These are proved of those parts:
-- No input's name has two steps, and each step is computed from its operands' values in the same world. Subtracting a finite value from itself gives zero.
-- A batch gives the values of exactly those worlds that violate none of the steps' conditions. It fails if, and only if, one of those worlds is undefined.
+These are proved with no such assumption:
+- A sample's values are in order, none is undefined, and its kept and excluded worlds add up to the number that you asked for.
+- A percentile is the lowest of the sample's values that at least that percent of them don't exceed. The share is worked out in floats.
+- A histogram's bins have no gap or overlap, and each count, including `below` and `above`, is the number of values that belong there. They run between the ends that you gave, or else from the lowest finite value to the highest. There are as many as you asked for, if those ends differ.
+- A decision's counts add up to no more than its budget, and to exactly the budget if it's undecided.
+- For a threshold between 0 and 1, there's a yes or a no exactly when some worlds were kept and the evidence reaches 1 / `risk`, by the formula in core/evidence.stet, worked out in floats. It's a yes if the event's share of the kept worlds is above the threshold, and otherwise a no. A threshold of 1 always gets a no. A threshold of 0 gets a yes if the event happened, and is otherwise undecided.
+- No call panics or runs forever, unless memory runs out or your own `Operand` does so. For the walk over a formula, that only rules out a loop that takes no memory. That it makes just one step for each distinct part rests on the assumption above.
 
 These are only tested:
-- That the steps mean what your formula does, and that the batches' values all reach the answer. Generated formulas are compared with a plain model. Shared parts are recognized by SHA-256, which is assumed not to collide.
-- The risk of a wrong answer. It rests on a known theorem (see core/evidence.stet), and the tests work it out exactly for runs of up to 400 worlds.
-- That inputs follow their distributions, are independent, and repeat with their seed.
-- Which value a percentile picks, and which bin a value goes in.
+- **What each operation does.** The definition shares the code for `plus`, `is_below`, `and_also` and the rest, and takes the formula as those calls built it. Generated formulas, with every kind of input and every operation, are sampled and asked as questions, and compared with a plain model.
+- **The draws.** The definition shares these too, so it's only tested that inputs follow their distributions, are independent of each other and from world to world, and keep their values from one version to the next. So is which parameters are refused.
+- **The risk of a wrong answer.** It rests on a known theorem (see core/evidence.stet). For some thresholds and risks, the tests work it out exactly over the default budget of 100,000 worlds, judged every 64, and over 400 worlds judged one by one. Up to 100 billion worlds, they check answers against known bounds on the evidence.
+- That everything about a part goes into its fingerprint.
+- That a histogram's bins are equally wide, and that a stage is 64 worlds.
+
+One rule is checked at run time: if you make a `Decision` yourself, its counts mustn't be negative, or add up to more than an Int holds.

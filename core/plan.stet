@@ -14,7 +14,7 @@ pub type Plan {
   pub readonly steps: List<Step>,
   // The positions of the events that must all happen for a world to be kept.
   pub readonly conditions: List<Size>,
-  // The node that each step was made from.
+  // The node that each step was made from. Only proofs see this.
   pub readonly nodes: ProofOnly<List<Frozen<Node>>>,
 }
   claim @nodes.size == @steps.size
