@@ -44,6 +44,16 @@ test "a whole number lands in the bin that starts at it" {
   }
 }
 
+test "a price lands in the bin that starts at it" {
+  prices = one_of("price", [0.1, 0.2, 0.3, 0.4, 0.5, 0.6, 0.7, 0.8]).sample()
+  for bin in prices.histogram_between(0.1, 0.9, bins: 8).bins { expect 1100 < bin.count < 1400 }
+}
+
+test "breaking even isn't counted as a loss" {
+  (most, bins) = each((1.0 / 9.0, 20), (0.1, 6))
+  expect exactly(0).sample(1).histogram_between(-most, most, bins).bins[bins / 2].count == 1
+}
+
 test "a range can be as wide or as narrow as floats allow" {
   wide = one_of("x", [F64.min_value(), 0, F64.max_value()]).sample(100)
   narrow = one_of("x", [1, 1.0 + F64.epsilon()]).sample(100)
