@@ -1,6 +1,7 @@
 import uncertain { Bin, Histogram, Samples, exactly, one_of, uniform }
 
 type BinCount = Int where 1 <= it <= 40
+type Places = Int where 0 <= it <= 10
 
 // Counts each part of the histogram again, the slow way.
 fn describes(histogram: Histogram, samples: Samples) -> Bool {
@@ -85,4 +86,35 @@ test "bins are equally wide over any range" (a: i32, b: i32, bins: BinCount) {
   for bin in exactly(0).sample(1).histogram_between(low, high, bins).bins {
     expect (bin.high - bin.low - (high - low) / F64(bins)).abs() <= rounding
   }
+}
+
+test "each edge is exactly the decimal that a person would work out" (
+  start: i32,
+  step: u16,
+  places: Places,
+  bins: BinCount,
+) {
+  edges = List.filled_by(bins + 1, at => F64.from_decimal(start + (Int(step) + 1) * at, -places))
+  histogram = exactly(0).sample(1).histogram_between(edges[0], edges[bins], bins)
+  expect histogram.bins.map(bin => bin.low) == edges[..bins]
+}
+
+test "an edge can have more decimal places than the ends do" (start: i32, places: Places) {
+  edges = List.filled_by(9, at => F64.from_decimal(Int(start) * 1000 + 125 * at, -places - 3))
+  histogram = exactly(0).sample(1).histogram_between(edges[0], edges[8], bins: 8)
+  expect histogram.bins.map(bin => bin.low) == edges[..8]
+}
+
+test "whole edges are exact however far they are from zero" (step: u16, bins: BinCount) {
+  start = each(-9_000_000_000_000_000, 1_800_000_000_000_001)
+  edges = List.filled_by(bins + 1, at => F64(start + (Int(step) + 1) * at))
+  histogram = exactly(0).sample(1).histogram_between(edges[0], edges[bins], bins)
+  expect histogram.bins.map(bin => bin.low) == edges[..bins]
+}
+
+test "any range that's centered on zero is split at zero" (end: F64, half: BinCount) {
+  if not end.is_finite() or end == 0.0 { return }
+
+  histogram = exactly(0).sample(1).histogram_between(-end.abs(), end.abs(), 2 * half)
+  expect histogram.bins[half].low == 0.0
 }
