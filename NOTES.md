@@ -23,3 +23,4 @@
 - Arithmetic is that of 64-bit floats, so 1 / 0 and a result that's too large are infinite. A range that's wider than the largest float is refused.
 - Two distributions are the same only if their parameters are, so one name with a 0 in one place and a -0 in another is a conflict.
 - A bin includes its low, and only the last one includes its high. A histogram whose ends are equal has one bin. `histogram` gives no bins if no value is finite.
+- A bin's edges are worked out in decimals, so a bin that should start at 0.3 does, and has the 0.3s. If the ends have too many digits for that (about 14, and fewer with many bins), an edge may be off by a rounding error. A range that's centered on 0, with an even number of bins, is always split at 0.

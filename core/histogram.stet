@@ -1,5 +1,8 @@
 // Counts values in bins of equal width.
 
+// A float can hold every whole number up to this.
+const exact_limit = 1 << 53
+
 // A bin has the values from its low up to its high. Only the last bin includes its high.
 pub data Bin { low: F64, high: F64, count: Int }
 
@@ -125,16 +128,54 @@ proof fn count_of_run(values: [F64], start: Int, end: Int, test: fn(F64) -> Bool
   claim values.count(test) == end - start
 }
 
-// Returns where the bin at this position starts.
+// Returns where the bin at this position starts. Values often fall right on an edge, so it matters
+// that a round edge is exact. A 0.3 mustn't land in a bin that ends at 0.300…04.
 fn edge(low: F64, high: F64, at: Int, bin_count: Int) -> F64 {
   proved require low.is_finite() and high.is_finite() and 1 <= at < bin_count
 
   claim not result.is_nan()
 
-  // Dividing last keeps whole edges whole, so that a 7 doesn't land in a bin that ends at 7.000…1.
-  scaled = (high - low) * F64(at)
-  if scaled.is_finite() { return low + scaled / F64(bin_count) }
+  // In lowest terms the middle edge is 1 part in 2, so a range that's centered on 0 is split there.
+  common = at.gcd(bin_count)
+  (part, whole) = (at / common, bin_count / common)
+  between_decimals(low, high, part, whole) else between_floats(low, high, part, whole)
+}
 
-  fraction = F64(at) / F64(bin_count)
+// Returns the point that's `part / whole` of the way between two decimals, or none if they have too
+// many digits. It counts in tenths, hundredths and so on, so that only the answer is rounded.
+fn between_decimals(low: F64, high: F64, part: Int, whole: Int) -> F64? {
+  proved require 1 <= part < whole
+
+  claim if result is some(point) { not point.is_nan() }
+
+  limit = exact_limit / whole
+  var scale = 1
+  while scale <= limit {
+    invariant scale >= 1
+    decreases limit - scale
+
+    start = try (low * F64(scale)).round().to_int(-limit, limit)
+    end = try (high * F64(scale)).round().to_int(-limit, limit)
+    if F64(start) / F64(scale) == low and F64(end) / F64(scale) == high {
+      return F64(start * (whole - part) + end * part) / F64(scale * whole)
+    }
+
+    scale *= 10
+  }
+
+  none
+}
+
+// The same, for any ends. It may be off by a rounding error.
+fn between_floats(low: F64, high: F64, part: Int, whole: Int) -> F64 {
+  proved require low.is_finite() and high.is_finite() and 1 <= part < whole
+
+  claim not result.is_nan()
+
+  // Dividing last keeps whole edges whole.
+  scaled = (high - low) * F64(part)
+  if scaled.is_finite() { return low + scaled / F64(whole) }
+
+  fraction = F64(part) / F64(whole)
   low * (1.0 - fraction) + high * fraction
 }
