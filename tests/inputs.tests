@@ -64,6 +64,11 @@ test "an input with no spread is exact" {
   for input in inputs { expect input.sample(100).values.all(x => x == 0.1) }
 }
 
+test "a rough input is in its range even if its ends differ only by rounding" {
+  high = (100.0).nextafter(101)
+  expect roughly("x", 100, high).is_at_most(high).is_more_likely_than(0.8).answer == :yes
+}
+
 test "a bounded input stays in its range" (a: F64, b: F64, c: F64) {
   [low, likeliest, high] = [a, b, c].sorted() else panic("there are three")
   if not (high - low).is_finite() {
