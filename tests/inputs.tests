@@ -69,6 +69,40 @@ test "a rough input is in its range even if its ends differ only by rounding" {
   expect roughly("x", 100, high).is_at_most(high).is_more_likely_than(0.8).answer == :yes
 }
 
+// True if this share of the values is below the point, give or take chance and the point's
+// rounding.
+fn has_share_below(quantity: Quantity, point: F64, share: F64) -> Bool {
+  values = quantity.sample(4000).values
+  surely = values.count(x => x < point.nextafter(-F64.infinity()))
+  maybe = values.count(x => x <= point.nextafter(F64.infinity()))
+  F64(surely) / 4000.0 < share + 0.015 and F64(maybe) / 4000.0 > share - 0.015
+}
+
+type Exponent = Int where -300 <= it <= 290
+type Digits = Int where -3 <= it <= 17
+
+test "each input keeps its shape, however narrow it is and however far from zero" (
+  leading: u16,
+  exponent: Exponent,
+  shared_digits: Digits,
+) {
+  low = F64.from_decimal(Int(leading) + 1, exponent)
+  high = low + low * F64.from_decimal(1, -shared_digits)
+  width = high - low
+
+  // Each input, with its 5th and 95th percentiles.
+  inputs = [
+    (roughly("x", low, high), low, high),
+    (uniform("x", low, high), low + 0.05 * width, low + 0.95 * width),
+    (triangular("x", low, high, high), low + 0.2236 * width, low + 0.9747 * width),
+    (normal("x", low, width), low - 1.645 * width, low + 1.645 * width),
+  ]
+
+  for (input, fifth, ninety_fifth) in inputs {
+    expect has_share_below(input, fifth, 0.05) and has_share_below(input, ninety_fifth, 0.95)
+  }
+}
+
 test "a bounded input stays in its range" (a: F64, b: F64, c: F64) {
   [low, likeliest, high] = [a, b, c].sorted() else panic("there are three")
   if not (high - low).is_finite() {
