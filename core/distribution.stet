@@ -52,8 +52,12 @@ pub fn Distribution.fill(self, edit values: [F64], edit rng: Rng) {
     :uniform(range) => for edit value in values { value = range.at(rng.float()) }
     :triangular(triangle) => for edit value in values { value = triangle.quantile(rng.float()) }
     :normal(bell) => for edit value in values { value = bell.at(rng.normal()) }
-    // A round trip through the logarithm would change a certain value's last digits.
-    :log_normal(range) if range.low == range.high => values.fill(range.low)
+    // A round trip through the logarithm changes a value's last digits, which could carry all of a
+    // narrow range's values out of it.
+    :log_normal(range) if range.is_narrow() => {
+      bell = range.bell()
+      for edit value in values { value = bell.at(rng.normal()) }
+    }
     :log_normal(range) => {
       bell = range.bell_of_logarithm()
       for edit value in values { value = bell.at(rng.normal()).exp() }
@@ -74,6 +78,14 @@ fn Range.flaw(self) -> Text? {
 fn Range.at(self, fraction: F64) -> F64 {
   // The width may have been rounded up, which mustn't carry a point out of the range.
   min(@low + (@high - @low) * fraction, @high)
+}
+
+// True if the range is so narrow that floats can't tell a log-normal curve over it from a bell.
+fn Range.is_narrow(self) -> Bool { @high - @low <= @low * 1e-9 }
+
+// Returns the bell whose 5th and 95th percentiles are the range's ends.
+fn Range.bell(self) -> Bell {
+  Bell { mean: @at(0.5), deviation: (@high - @low) / (2.0 * ninety_percent_deviations) }
 }
 
 fn Range.bell_of_logarithm(self) -> Bell {
