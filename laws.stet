@@ -84,10 +84,17 @@ pub proof fn excluded_values_never_appear(x: Quantity, limit: F64, worlds: Int, 
 
   spec formula = x.given(x.is_above(limit)).node
   spec condition = x.is_above(limit).node
+  prove formula.term is :given(a, b) and identical(a, x.node) and identical(b, condition)
+  prove condition.term is :binary(:less, a, b)
+    and identical(b, x.node)
+    and a.term is :constant(same)
+    and identical(same, limit)
   prove graph.is_part(formula, formula) and meaning.is_condition(condition, formula)
   if x.given(x.is_above(limit)).sample(worlds, seed) returns kept {
     prove every world in 0..worlds {
       if meaning.is_kept(formula, seed, world) { meaning.value_in(formula, seed, world) > limit }
+    } by {
+      above_or_undefined(condition, x.node, limit, seed, world)
     }
 
     permutation_all(
@@ -96,4 +103,21 @@ pub proof fn excluded_values_never_appear(x: Quantity, limit: F64, worlds: Int, 
       value => value > limit,
     )
   }
+}
+
+proof fn above_or_undefined(
+  event: Frozen<Node>,
+  x: Frozen<Node>,
+  limit: F64,
+  seed: Int,
+  world: Int,
+) {
+  require event.term is :binary(:less, a, b)
+    and identical(b, x)
+    and a.term is :constant(same)
+    and identical(same, limit)
+
+  spec happens = meaning.value_in(event, seed, world)
+
+  claim happens == 0.0 or happens.is_nan() or meaning.value_in(x, seed, world) > limit
 }

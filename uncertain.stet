@@ -166,6 +166,7 @@ pub fn Quantity.sample(self, worlds: Int = 10_000, seed: Int = 0) -> Samples fai
     result.excluded >= 0 and result.values.size + result.excluded == worlds
   }
 
+  claim if succeeds { result.kept() + result.excluded == worlds }
   claim if succeeds and has_no_collision(@node) {
     samples.is_drawn_from(result, @node, seed, worlds)
   }

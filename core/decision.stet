@@ -77,9 +77,9 @@ pub fn decide(
   Decision { answer, happened, did_not, excluded: drawn - happened - did_not }
 }
 
-// True if the counts are those of the event's first few worlds, and nothing is wrong with those.
+// True if the counts are those of the event's first `drawn()` worlds, and those are sound.
 pub spec fn is_counted_from(decision: Decision, event: Frozen<Node>, seed: Int) -> Bool {
-  drawn = decision.happened + decision.did_not + decision.excluded
+  drawn = decision.drawn()
   decision.happened == hit_count(event, seed, drawn)
     and decision.did_not == miss_count(event, seed, drawn)
     and decision.excluded == excluded_count(event, seed, drawn)
