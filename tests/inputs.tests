@@ -45,6 +45,33 @@ test "each item of a list is equally likely" {
   }
 }
 
+test "every item of a long list can be drawn" {
+  items = List.filled_by(5000, at => F64(at))
+  var values = copy one_of("x", items).sample(100_000).values
+  values.dedup()
+  expect values == items
+}
+
+// A risk is often in the last hundredth of a percent, which is too little for `follows` to see.
+test "what should happen one time in 10,000 does" {
+  events = [
+    chance("x", 0.0001),
+    chance("x", 0.9999).negated(),
+    uniform("x", 0, 1).is_below(0.0001),
+    uniform("x", 0, 1).is_above(0.9999),
+    triangular("x", 0, 1, 1).is_below(0.01),
+    triangular("x", 0, 0, 1).is_above(0.99),
+    normal("x", 0, 1).is_below(-3.719),
+    normal("x", 0, 1).is_above(3.719),
+    roughly("x", 10, 1000).is_below(0.5484),
+    roughly("x", 10, 1000).is_above(18_236),
+  ]
+
+  for event in events {
+    expect 65 < exactly(1).given(event).sample(1_000_000).kept() < 135
+  }
+}
+
 test "inputs with different names are independent" {
   var total = normal("part 0", 0, 1)
   for part in 1..25 { total = total.plus(normal("part {part}", 0, 1)) }
