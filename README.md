@@ -39,10 +39,10 @@ demo/main.stet plans a trip to the airport and draws a histogram. Build it with 
 | `normal(name, mean, deviation)` | On a bell curve |
 | `one_of(name, values)` | Equally likely to be each item, such as each past measurement |
 | `chance(name, probability)` | An event that happens with a probability from 0 to 1 |
-| `exactly(value)` | The same in every world |
+| `exactly(value)` | The same in every world. Unlike the others' parameters, it may be infinite |
 
 ## Formulas
-A `Quantity` is an uncertain number, and an `Event` happens in some worlds. Both are cheap to copy and never change. An operation that takes a Quantity takes a plain number too.
+A `Quantity` is an uncertain number, and an `Event` happens in some worlds. Both are cheap to copy and never change. An operation that takes a Quantity takes an `Int` or an `F64` too. **Write fractions with a point:** Stet divides Ints before the package sees them, so `x.times(1 / 2)` is `x.times(0)`.
 
 | Kind | Methods |
 |-|-|
@@ -52,7 +52,7 @@ A `Quantity` is an uncertain number, and an `Event` happens in some worlds. Both
 | A branch | `event.choose(if_so, if_not)` |
 | A condition | `quantity.given(condition)`, `event.given(condition)` |
 
-A world that violates a condition anywhere in a formula is excluded and counted, even if that condition is in a branch that the world doesn't take.
+A world that violates a condition anywhere in a formula is excluded and counted, even if that condition is in a branch that the world doesn't take. To apply one to just its own branch, write `.given(rain.negated().or_else(condition))`, which makes rain less likely among the kept worlds.
 
 ## Questions
 `quantity.sample(worlds: 10_000, seed: 0)` returns `Samples`:
@@ -79,11 +79,11 @@ A call fails with a `Problem`, which prints as a sentence.
 | `:bad_input` | An input's parameters are impossible, or aren't finite. |
 | `:bad_question` | A number in a question is out of range. |
 | `:conflicting_inputs` | One name has two distributions. |
-| `:undefined_in_world` | In a world that wasn't excluded, the formula or a condition has no value, as after 0 / 0. Guard it with `choose` or `given`. Infinity counts as a value. |
+| `:undefined_in_world` | In a world that wasn't excluded, the formula or a condition has no value, as after 0 / 0. Guard a value with `choose` or `given`, and a condition with `or_else` or another `given`. Infinity counts as a value. Only drawn worlds are looked at, so a decision that's settled early can miss a rare one. |
 | `:all_excluded` | A sample kept no worlds. |
 
 ## Speed
-On one core, bench/main.stet samples the cost of a 100-task project in a million worlds in under a second. A question takes about 700 bytes for each distinct part of its formula, and a sample keeps 8 bytes for each world.
+On one core, bench/main.stet samples the cost of a 100-task project in a million worlds in about a second. A question takes about 700 bytes for each distinct part of its formula, and a sample keeps 8 bytes for each world.
 
 ## What's proved, and what's only tested
 core/meaning.stet says what a formula means, one world at a time: each input has one value there, and a world is kept unless it violates a condition somewhere in the formula. These are proved against that definition. **They assume that two different parts of a formula never have the same fingerprint,** which is a SHA-256 hash.
@@ -104,9 +104,10 @@ These are proved with no such assumption:
 
 These are only tested:
 - **What each operation does.** The definition shares the code for `plus`, `is_below`, `and_also` and the rest, and takes the formula as those calls built it. Generated formulas, with every kind of input and every operation, are sampled and asked as questions, and compared with a plain model.
-- **The draws.** The definition shares these too, so it's only tested that inputs follow their distributions, are independent of each other and from world to world, and keep their values from one version to the next. So is which parameters are refused.
+- **The draws.** The definition shares these too, so it's only tested that inputs follow their distributions, are independent of each other and from world to world, and keep their values from one version to the next (a new Stet may change the last digits of `normal` and `roughly`). So is which parameters are refused.
 - **The risk of a wrong answer.** It rests on a known theorem (see core/evidence.stet). For some thresholds and risks, the tests work it out exactly over the default budget of 100,000 worlds, judged every 64, and over 400 worlds judged one by one. Up to 100 billion worlds, they check answers against known bounds on the evidence.
 - That everything about a part goes into its fingerprint.
-- That a histogram's bins are equally wide, and that a stage is 64 worlds.
+- That a histogram's bins are equally wide, and that a round edge such as 0.3 is exact.
+- That a stage is 64 worlds, and the defaults.
 
 One rule is checked at run time: if you make a `Decision` yourself, its counts mustn't be negative, or add up to more than an Int holds.

@@ -37,6 +37,15 @@ test "a condition can rule out the worlds in which a value or another condition 
   expect x.given(has_small_root).sample() fails :undefined_in_world(_)
 }
 
+test "a condition can be limited to its own branch, which also guards it" {
+  x = one_of("x", [-1, 4, 16])
+  (is_positive, has_small_root) = (x.is_above(0), x.sqrt().is_below(3))
+  expect is_positive.choose(x.given(has_small_root), x).sample() fails :undefined_in_world(_)
+
+  limited = is_positive.choose(x.given(is_positive.negated().or_else(has_small_root)), x)
+  expect limited.sample().values == x.sample().values.filter(value => value != 16.0)
+}
+
 test "a sample that keeps nothing fails, with the count" {
   expect exactly(1).given(chance("never", 0)).sample(100) fails :all_excluded(100)
 }
