@@ -52,15 +52,14 @@ pub fn Distribution.fill(self, edit values: [F64], edit rng: Rng) {
     :uniform(range) => for edit value in values { value = range.at(rng.float()) }
     :triangular(triangle) => for edit value in values { value = triangle.quantile(rng.float()) }
     :normal(bell) => for edit value in values { value = bell.at(rng.normal()) }
-    // A round trip through the logarithm changes a value's last digits, which could carry all of a
-    // narrow range's values out of it.
-    :log_normal(range) if range.is_narrow() => {
-      bell = range.bell()
-      for edit value in values { value = bell.at(rng.normal()) }
-    }
     :log_normal(range) => {
-      bell = range.bell_of_logarithm()
-      for edit value in values { value = bell.at(rng.normal()).exp() }
+      // A round trip through the logarithm changes a value's last digits, which could carry all of
+      // a narrow range's values out of it.
+      bell = if range.is_narrow() { range.bell() } else { range.bell_of_logarithm() }
+      for edit value in values { value = bell.at(rng.normal()) }
+      if not range.is_narrow() {
+        for edit value in values { value = value.exp() }
+      }
     }
     :one_of(choices) => for edit value in values { value = choices[rng.below(choices.size)] }
     :chance(probability) => for edit value in values { value = truth(rng.chance(probability)) }
