@@ -9,15 +9,15 @@ import local/uncertain { chance, roughly, uniform }
 fn main() {
   rate = uniform("hourly rate", 60, 90)
   kitchen = roughly("kitchen hours", 30, 70).times(rate)
-  pipes = chance("bad pipes", 0.25).choose(rate.times(20), 0)
-  cost = kitchen.plus(pipes).plus(1200)
+  pipes = chance("bad pipes", 0.25).choose(rate.times(20.0), 0.0)
+  cost = kitchen.plus(pipes).plus(1200.0)
 
   samples = cost.sample()
   Console.print("median {samples.percentile(50).round()}, 95th {samples.percentile(95).round()}")
 
-  affordable = cost.is_at_most(6500)
+  affordable = cost.is_at_most(6500.0)
   Console.print("{affordable.is_more_likely_than(0.8)}")
-  Console.print("{affordable.given(rate.is_above(85)).is_more_likely_than(0.8)}")
+  Console.print("{affordable.given(rate.is_above(85.0)).is_more_likely_than(0.8)}")
 }
 ```
 ```text

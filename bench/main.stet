@@ -8,7 +8,7 @@ fn project(tasks: Int) -> Quantity {
   var total = exactly(0)
   for task in 0..tasks {
     hours = triangular("hours {task}", 2, 4, 10)
-    total = total.plus(chance("redo {task}", 0.1).choose(hours.times(2), hours).times(rate))
+    total = total.plus(chance("redo {task}", 0.1).choose(hours.times(2.0), hours).times(rate))
   }
 
   total

@@ -8,7 +8,7 @@ const longest_bar = 40
 fn main() {
   // One storm slows both the drive and the shuttle, so their delays come together.
   storm = chance("storm", 0.2)
-  slowdown = storm.choose(uniform("slowdown", 1.2, 1.8), 1)
+  slowdown = storm.choose(uniform("slowdown", 1.2, 1.8), 1.0)
   drive = roughly("drive", 20, 45).times(slowdown)
   shuttle = uniform("shuttle", 5, 19).times(slowdown)
   security = triangular("security", 5, 15, 40)
@@ -22,12 +22,12 @@ fn main() {
   }
 
   Console.print("\nAm I more than 90% likely to make it?")
-  for minutes in [57, 89, 100] {
+  for minutes in [57.0, 89.0, 100.0] {
     on_time = trip.is_at_most(minutes)
     Console.print("With {minutes} minutes: {on_time.is_more_likely_than(0.9, budget: 5000)}")
   }
 
-  in_a_storm = trip.is_at_most(100).given(storm)
+  in_a_storm = trip.is_at_most(100.0).given(storm)
   Console.print("With 100 minutes, in a storm: {in_a_storm.is_more_likely_than(0.9)}")
 }
 

@@ -3,10 +3,10 @@ import ./helpers { is_always }
 
 test "each operation works on plain numbers" {
   six = exactly(6)
-  expect is_always(six.plus(2), 8) and is_always(six.minus(2), 4)
-  expect is_always(six.times(0.5), 3) and is_always(six.over(4), 1.5)
-  expect is_always(six.pow(2), 36) and is_always(exactly(36).sqrt(), 6)
-  expect is_always(six.min(2), 2) and is_always(six.max(2), 6)
+  expect is_always(six.plus(2.0), 8) and is_always(six.minus(2.0), 4)
+  expect is_always(six.times(0.5), 3) and is_always(six.over(4.0), 1.5)
+  expect is_always(six.pow(2.0), 36) and is_always(exactly(36).sqrt(), 6)
+  expect is_always(six.min(2.0), 2) and is_always(six.max(2.0), 6)
   expect is_always(six.negated(), -6) and is_always(six.negated().abs(), 6)
   expect is_always(exactly(0).exp(), 1) and is_always(exactly(1).ln(), 0)
   expect is_always(exactly(-2.5).floor(), -3) and is_always(exactly(-2.5).ceil(), -2)
@@ -14,9 +14,9 @@ test "each operation works on plain numbers" {
 
 test "a value minus itself is exactly zero" {
   x = uniform("x", -1e300, 1e300)
-  formula = x.over(3).plus(uniform("y", 0, 1).exp())
+  formula = x.over(3.0).plus(uniform("y", 0, 1).exp())
   expect is_always(x.minus(x), 0) and is_always(formula.minus(formula), 0)
-  expect is_always(x.plus(x).minus(x.times(2)), 0)
+  expect is_always(x.plus(x).minus(x.times(2.0)), 0)
 }
 
 test "an input is known by its name" {
@@ -31,7 +31,7 @@ test "one name can't stand for two inputs, however close they are" {
 
 test "an input has the same values whatever else is in the formula" {
   x = uniform("x", 0, 1)
-  expect uniform("y", 0, 1).times(0).plus(x).sample(500).values == x.sample(500).values
+  expect uniform("y", 0, 1).times(0.0).plus(x).sample(500).values == x.sample(500).values
 }
 
 test "a seed repeats its worlds, and the next seed shares none of them" (seed: i32) {
@@ -54,14 +54,14 @@ test "a sample needs a world" {
 }
 
 test "an undefined value fails the question, and no arithmetic hides it" {
-  undefined = exactly(0).over(0)
-  infinite = exactly(1).over(0)
+  undefined = exactly(0).over(0.0)
+  infinite = exactly(1).over(0.0)
   formulas = [
     undefined,
-    undefined.times(0),
-    undefined.pow(0),
+    undefined.times(0.0),
+    undefined.pow(0.0),
     exactly(1).pow(undefined),
-    undefined.min(1),
+    undefined.min(1.0),
     exactly(1).max(undefined),
     exactly(-1).sqrt(),
     infinite.minus(infinite),
@@ -87,6 +87,6 @@ test "a part that's shared 2^200 times is worked out once" {
 
 test "a formula can be deeper than the stack" {
   var total = exactly(0)
-  for _ in 0..100_000 { total = total.plus(1) }
+  for _ in 0..100_000 { total = total.plus(1.0) }
   expect total.sample(1).values == [100_000.0]
 }

@@ -18,19 +18,19 @@ test "a world that violates two conditions is counted once" {
 
 test "a condition on one part holds for the whole formula" {
   x = one_of("x", [1, 2, 3])
-  expect is_always(x.given(x.is_above(1)).plus(x.given(x.is_below(3))).plus(x), 6)
+  expect is_always(x.given(x.is_above(1.0)).plus(x.given(x.is_below(3.0))).plus(x), 6)
 }
 
 test "a condition in a branch doesn't make that branch less likely" {
   delay = uniform("delay", -1, 1)
-  samples = chance("rain", 0.5).choose(delay.given(delay.is_above(0)), 0).sample(20_000)
+  samples = chance("rain", 0.5).choose(delay.given(delay.is_above(0.0)), 0.0).sample(20_000)
   expect 9700 < samples.excluded < 10_300
   expect 4800 < samples.values.count(value => value > 0.0) < 5200
 }
 
 test "a condition can rule out the worlds in which a value or another condition is undefined" {
   x = one_of("x", [-1, 4])
-  (is_positive, has_small_root) = (x.is_above(0), x.sqrt().is_below(3))
+  (is_positive, has_small_root) = (x.is_above(0.0), x.sqrt().is_below(3.0))
   expect is_always(x.sqrt().given(is_positive), 2)
   expect is_always(x.given(has_small_root).given(is_positive), 4)
   expect is_always(x.given(is_positive).given(has_small_root), 4)
@@ -39,7 +39,7 @@ test "a condition can rule out the worlds in which a value or another condition 
 
 test "a condition can be limited to its own branch, which also guards it" {
   x = one_of("x", [-1, 4, 16])
-  (is_positive, has_small_root) = (x.is_above(0), x.sqrt().is_below(3))
+  (is_positive, has_small_root) = (x.is_above(0.0), x.sqrt().is_below(3.0))
   expect is_positive.choose(x.given(has_small_root), x).sample() fails :undefined_in_world(_)
 
   limited = is_positive.choose(x.given(is_positive.negated().or_else(has_small_root)), x)

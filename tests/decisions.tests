@@ -67,7 +67,7 @@ test "a threshold may be 0 or 1" {
 }
 
 test "an undefined event fails the question" {
-  expect exactly(0).over(0).is_above(1).is_more_likely_than(0.5) fails :undefined_in_world(0)
+  expect exactly(0).over(0.0).is_above(1.0).is_more_likely_than(0.5) fails :undefined_in_world(0)
 }
 
 test "a question's numbers are checked" {

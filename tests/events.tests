@@ -1,13 +1,13 @@
 import uncertain { Event, chance, exactly, one_of, uniform }
 import ./helpers { is_always }
 
-fn always_happens(event: Event) -> Bool { is_always(event.choose(1, 0), 1) }
+fn always_happens(event: Event) -> Bool { is_always(event.choose(1.0, 0.0), 1) }
 
 fn certainly(happens: Bool) -> Event {
-  exactly(0).is_below(if happens { 1 } else { 0 })
+  exactly(0).is_below(if happens { 1.0 } else { 0.0 })
 }
 
-fn undefined_event() -> Event { exactly(0).over(0).is_below(1) }
+fn undefined_event() -> Event { exactly(0).over(0.0).is_below(1.0) }
 
 test "comparisons agree with plain ones, even on a tie" {
   other = each(1.0, 2.0, 3.0, F64.infinity())
@@ -28,7 +28,7 @@ test "logic agrees with plain logic" {
 
 test "a chance happens as often as it says" {
   expect 11_700
-    < chance("rain", 0.3).choose(1, 0).sample(40_000).values.count(x => x == 1.0)
+    < chance("rain", 0.3).choose(1.0, 0.0).sample(40_000).values.count(x => x == 1.0)
     < 12_300
   expect always_happens(chance("rain", 1)) and always_happens(chance("rain", 0).negated())
   expect chance("rain", each(-0.1, 1.1, F64.nan())) fails :bad_input(_)
@@ -37,18 +37,18 @@ test "a chance happens as often as it says" {
 test "an event turns out one way in each world" {
   rain = chance("rain", 0.5)
   expect always_happens(rain.or_else(rain.negated()))
-  expect is_always(rain.choose(10, 3).plus(rain.choose(0, 7)), 10)
+  expect is_always(rain.choose(10.0, 3.0).plus(rain.choose(0.0, 7.0)), 10)
 }
 
 test "a branch sees the same value that its test did" {
   x = uniform("x", -1, 1)
-  expect is_always(x.is_below(0).choose(x.negated(), x).minus(x.abs()), 0)
+  expect is_always(x.is_below(0.0).choose(x.negated(), x).minus(x.abs()), 0)
 }
 
 test "a branch can guard a division" {
   x = one_of("x", [0, 2])
   expect x.over(x).sample() fails :undefined_in_world(_)
-  expect is_always(x.is_exactly(0).choose(1, x.over(x)), 1)
+  expect is_always(x.is_exactly(0.0).choose(1.0, x.over(x)), 1)
 }
 
 test "an undefined event isn't taken to be false" {
@@ -60,7 +60,7 @@ test "an undefined event isn't taken to be false" {
   ]
 
   for event in events {
-    expect event.choose(1, 1).sample() fails :undefined_in_world(0)
+    expect event.choose(1.0, 1.0).sample() fails :undefined_in_world(0)
   }
 }
 

@@ -70,7 +70,7 @@ test "infinite values are counted outside the bins" {
   samples = one_of("x", [-1, 1]).over(one_of("y", [0, 1])).sample(100)
   histogram = samples.histogram(2)
   expect describes(histogram, samples) and histogram.below > 0 and histogram.above > 0
-  expect exactly(1).over(0).sample(5).histogram() == Histogram { below: 0, bins: [], above: 5 }
+  expect exactly(1).over(0.0).sample(5).histogram() == Histogram { below: 0, bins: [], above: 5 }
 }
 
 test "a histogram needs a bin, and finite ends that are in order" {

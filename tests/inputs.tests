@@ -64,7 +64,7 @@ test "what should happen one time in 10,000 does" {
     normal("x", 0, 1).is_below(-3.719),
     normal("x", 0, 1).is_above(3.719),
     roughly("x", 10, 1000).is_below(0.5484),
-    roughly("x", 10, 1000).is_above(18_236),
+    roughly("x", 10, 1000).is_above(18_236.0),
   ]
 
   for event in events {
@@ -202,8 +202,8 @@ test "inputs that share a name conflict if any one parameter differs" {
     one_of("x", [3, 1]),
     one_of("x", [1, 2, 3]),
     one_of("x", [1]),
-    chance("x", 1).choose(1, 0),
-    chance("x", 0.5).choose(1, 0),
+    chance("x", 1).choose(1.0, 0.0),
+    chance("x", 0.5).choose(1.0, 0.0),
   ]
 
   for at, input in inputs {
@@ -222,7 +222,7 @@ test "a seed gives the worlds that it always has" {
     (normal("x", 0, 1), "-4.799278"),
     (roughly("x", 1, 10), "381.907433"),
     (one_of("x", [1, 20, 300]), "9773.000000"),
-    (chance("x", 0.3).choose(1, 0), "32.000000"),
+    (chance("x", 0.3).choose(1.0, 0.0), "32.000000"),
   ]
 
   for (input, total) in totals {

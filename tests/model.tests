@@ -170,7 +170,7 @@ fn values_by_world(input: Quantity, seed: Int) -> List<F64> {
 
 fn worlds(seed: Int) -> List<World> {
   by_input = Input.all.map(input => values_by_world(input.quantity(), seed))
-  by_chance = Chance.all.map(input => values_by_world(input.event().choose(1, 0), seed))
+  by_chance = Chance.all.map(input => values_by_world(input.event().choose(1.0, 0.0), seed))
   List.filled_by(world_count, world => {
     inputs = by_input.map(values => values[world])
     chances = by_chance.map(values => if values[world] == 1.0 { yes } else { no })
@@ -346,7 +346,7 @@ fn check(lines: [Line], drawn: [World], seed: Int) {
       Outcome { value: [0.0, F64.nan(), 1.0][one.holds], allowed: one.allowed }
     })
 
-    check_sample(event.choose(1, 0), as_numbers, seed)
+    check_sample(event.choose(1.0, 0.0), as_numbers, seed)
   }
 }
 

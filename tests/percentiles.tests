@@ -29,7 +29,7 @@ test "a sum's percentiles match theory" {
 }
 
 test "a percentile never falls between two branches, even if one is infinite" {
-  samples = chance("canceled", 0.1).choose(F64.infinity(), 45).sample()
+  samples = chance("canceled", 0.1).choose(F64.infinity(), 45.0).sample()
   for percent in 0..=100 {
     expect [45.0, F64.infinity()].has(samples.percentile(F64(percent)))
   }
