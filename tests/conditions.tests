@@ -1,4 +1,4 @@
-import uncertain { chance, exactly, one_of, uniform }
+import uncertain { chance, exactly, one_of, roughly, uniform }
 import ./helpers { is_always }
 
 test "a condition excludes exactly the worlds that violate it, and they're counted" {
@@ -26,6 +26,12 @@ test "a condition in a branch doesn't make that branch less likely" {
   samples = chance("rain", 0.5).choose(delay.given(delay.is_above(0.0)), 0.0).sample(20_000)
   expect 9700 < samples.excluded < 10_300
   expect 4800 < samples.values.count(value => value > 0.0) < 5200
+}
+
+test "a condition in a branch also excludes worlds that don't take that branch" {
+  (rain, delay) = (chance("rain", 0.3), roughly("delay", 10, 40))
+  expect rain.choose(delay.given(rain), 0.0).sample().excluded == 7027
+  expect rain.choose(delay, 0.0).sample().excluded == 0
 }
 
 test "a condition can rule out the worlds in which a value or another condition is undefined" {
