@@ -1,10 +1,9 @@
 # Notes
 
 ## Open questions
-- **Does a condition inside a branch apply in worlds that take the other branch?** Here it does. Otherwise, cutting the tail off a rainy day's travel time would exclude only rainy worlds, and so quietly make rain less likely. The price is that a condition that only makes sense in its branch also acts outside it: `rain.choose(delay.given(rain), 0)` excludes every dry world, and `choose` can't guard a condition that's undefined.
+- **Does a condition inside a branch apply in worlds that take the other branch?** Here it does. Otherwise, cutting the tail off a rainy day's travel time would exclude only rainy worlds, and so quietly make rain less likely. The price is that a condition that only makes sense in its branch also acts outside it: `rain.choose(delay.given(rain), 0.0)` excludes every dry world, and `choose` can't guard a condition that's undefined.
 - **How sure is "settled"?** The spec gives no figure. The caller chooses a risk of a wrong yes or no, which is 1% by default.
 - **What about a world in which the formula has no value,** such as 0 / 0? The question fails, since leaving that world out would bias the answer. But it only fails if that world is drawn, so a decision that's settled in 64 worlds usually answers for a formula that's undefined in one world in 1,000.
-- **Should operations take Ints?** They do, so that `x.plus(1200)` works. But then `x.times(1 / 2)` and `x.pow(1 / 3)` compile, and quietly use 0. Stet refuses that mistake where only a float is allowed, as in `exactly(1 / 2)`, but callers would then have to write `x.plus(1200.0)`.
 - **Should worlds and bins have a limit?** They have none, so a caller that passes on a huge number from outside can run out of memory, at 8 bytes a world and 24 a bin.
 
 ## Rules that must always hold
@@ -16,6 +15,7 @@
 6. Each input follows the distribution that I gave it, independently of the others.
 7. The same question with the same seed gets the same answer.
 8. No formula or question makes the package panic or run forever, unless memory runs out.
+9. No operation takes an integer as an operand, so a fraction of integers that I write there is refused before my program runs.
 
 ## Other rules
 - Excluded worlds count toward a sample's size and a decision's budget, so a condition that's never met can't make a question run forever.

@@ -42,7 +42,7 @@ demo/main.stet plans a trip to the airport and draws a histogram. Build it with 
 | `exactly(value)` | The same in every world. Unlike the others' parameters, it may be infinite |
 
 ## Formulas
-A `Quantity` is an uncertain number, and an `Event` happens in some worlds. Both are cheap to copy and never change. An operation that takes a Quantity takes an `Int` or an `F64` too. **Write fractions with a point:** Stet divides Ints before the package sees them, so `x.times(1 / 2)` is `x.times(0)`.
+A `Quantity` is an uncertain number, and an `Event` happens in some worlds. Both are cheap to copy and never change. An operation that takes a Quantity takes an `F64` too.
 
 | Kind | Methods |
 |-|-|
@@ -51,6 +51,21 @@ A `Quantity` is an uncertain number, and an `Event` happens in some worlds. Both
 | Logic on Events | `and_also` `or_else` `negated` |
 | A branch | `event.choose(if_so, if_not)` |
 | A condition | `quantity.given(condition)`, `event.given(condition)` |
+
+**A plain number in a formula must be a float.** That goes for all arithmetic, all comparisons and both values of `choose`, since a fraction of integers such as `15 / 100` is 0. A program that gives one of them an integer doesn't compile:
+
+    error: unmet-trait: `Int` doesn't meet the trait `local/uncertain.…`.
+
+That trait is `Operand`. Stet goes on to suggest a type of your own, but all that you need is a float:
+
+| Refused | Write |
+|-|-|
+| `x.plus(1200)` | `x.plus(1200.0)` |
+| `x.plus(n)` | `x.plus(F64(n))` |
+| `x.times(1 / 2)` | `x.times(1.0 / 2.0)` |
+| `x.times(1 + percent / 100)` | `x.times(1.0 + F64(percent) / 100.0)` |
+
+Convert before you divide: `F64(percent / 100)` is a float, so it compiles, but its fraction is already gone. Numbers that aren't operands need no point, as in `uniform("x", 0, 1)`, `exactly(20)` and `percentile(50)`.
 
 A world that violates a condition anywhere in a formula is excluded and counted, even if that condition is in a branch that the world doesn't take. To apply one to just its own branch, write `.given(rain.negated().or_else(condition))`, which makes rain less likely among the kept worlds.
 
@@ -106,6 +121,7 @@ These are only tested:
 - **What each operation does.** The definition shares the code for `plus`, `is_below`, `and_also` and the rest, and takes the formula as those calls built it. Generated formulas, with every kind of input and every operation, are sampled and asked as questions, and compared with a plain model.
 - **The draws.** The definition shares these too, so it's only tested that inputs follow their distributions, are independent of each other and from world to world, and keep their values from one version to the next (a new Stet may change the last digits of `normal` and `roughly`). So is which parameters are refused.
 - **The risk of a wrong answer.** It rests on a known theorem (see core/evidence.stet). For some thresholds and risks, the tests work it out exactly over the default budget of 100,000 worlds, judged every 64, and over 400 worlds judged one by one. Up to 100 billion worlds, they check answers against known bounds on the evidence.
+- That an integer operand doesn't compile. The types see to that, and test/operands.sh tries it on every operation.
 - That everything about a part goes into its fingerprint.
 - That a histogram's bins are equally wide, and that a round edge such as 0.3 is exact.
 - That a stage is 64 worlds, and the defaults.

@@ -35,7 +35,8 @@ pub type Quantity { node: Frozen<Node> }
 // Something that happens in some worlds and not in others. It's cheap to copy.
 pub type Event { node: Frozen<Node> }
 
-// Wherever an operation takes a Quantity, a plain number will do too.
+// Wherever an operation takes a Quantity, an F64 will do too, as in `x.plus(1200.0)`. An integer
+// mustn't, since `x.times(1 / 2)` would then compile, and multiply by 0.
 pub trait Operand { quantity(self) -> Quantity uses nothing }
 
 pub Quantity is Operand {
@@ -44,10 +45,6 @@ pub Quantity is Operand {
 
 pub F64 is Operand {
   fn quantity(self) -> Quantity { exactly(self) }
-}
-
-pub Int is Operand {
-  fn quantity(self) -> Quantity { exactly(F64(self)) }
 }
 
 // Inputs

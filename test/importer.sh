@@ -1,6 +1,7 @@
 #!/bin/sh
 # Adds the package to a new project, as a user would. Nothing should be reported as able to panic or
-# run forever, and the README's example should print what the README says.
+# run forever, and the README's example should print what the README says. With an integer as an
+# operand, it should be refused with the error that the README quotes.
 set -eu
 
 package=$(pwd)
@@ -18,3 +19,8 @@ readme_block stet > src/main.stet
 readme_block text > expected.txt
 stet run src/main.stet > printed.txt
 diff expected.txt printed.txt
+
+readme_block stet | sed 's/plus(1200\.0)/plus(1200)/' > src/main.stet
+error=$(grep -o 'error: unmet-trait: .*' "$package/README.md")
+if stet run src/main.stet > refused.txt 2>&1; then echo "an integer operand compiles"; exit 1; fi
+grep -qF "$error" refused.txt || { cat refused.txt; exit 1; }
