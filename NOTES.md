@@ -1,11 +1,5 @@
 # Notes
 
-## Open questions
-- **Does a condition inside a branch apply in worlds that take the other branch?** Here it does. Otherwise, cutting the tail off a rainy day's travel time would exclude only rainy worlds, and so quietly make rain less likely. The price is that a condition that only makes sense in its branch also acts outside it: `rain.choose(delay.given(rain), 0.0)` excludes every dry world, and `choose` can't guard a condition that's undefined.
-- **How sure is "settled"?** The spec gives no figure. The caller chooses a risk of a wrong yes or no, which is 1% by default.
-- **What about a world in which the formula has no value,** such as 0 / 0? The question fails, since leaving that world out would bias the answer. But it only fails if that world is drawn, so a decision that's settled in 64 worlds usually answers for a formula that's undefined in one world in 1,000.
-- **Should worlds and bins have a limit?** They have none, so a caller that passes on a huge number from outside can run out of memory, at 8 bytes a world and 24 a bin.
-
 ## Rules that must always hold
 1. An input takes one value in each world, however often I use it. So any finite value minus itself is exactly zero.
 2. A world that violates a condition never affects my answer, and every world that's drawn is counted, as kept or as excluded.
@@ -18,11 +12,16 @@
 9. No operation takes an integer as an operand, so a fraction of integers that I write there is refused before my program runs.
 
 ## Other rules
+- A condition holds for the whole formula, even from a branch that a world doesn't take. So `rain.choose(delay.given(rain), 0.0)` excludes every dry world, and `choose` can't guard a condition that's undefined.
+- The risk of a wrong yes or no is the caller's to choose, and is 1% by default.
+- A kept world in which the formula has no value, such as 0 / 0, fails the question, but only if it's drawn. A decision draws no extra worlds to look for one.
+- Worlds and bins have no limit. It's for the caller to bound a number that comes from outside.
+- A `Decision` that's made or edited by hand is checked at run time. It panics if a count is negative, or if they add up to more than an Int holds.
 - Excluded worlds count toward a sample's size and a decision's budget, so a condition that's never met can't make a question run forever.
 - "More likely than" is strict. A threshold of 1 gets a no without drawing any worlds. A threshold of 0 gets a yes once the event has happened, and never gets a no.
 - For any threshold below 1, a decision that keeps no worlds, as with a budget of 0, is undecided.
 - A comparison with an undefined value is undefined, and not false. But a false side settles `and_also`, a true side settles `or_else`, and a violated condition excludes a world, whatever else is undefined there.
-- Arithmetic is that of 64-bit floats, so 1 / 0 and a result that's too large are infinite. So is a draw from `normal` or `roughly` that overflows on the way. A range that's wider than the largest float is refused.
+- Arithmetic is that of 64-bit floats, so 1 / 0 and a result that's too large are infinite. So is a draw from `normal` or `roughly` that overflows on the way, as it may with extreme parameters. A range that's wider than the largest float is refused.
 - Two distributions are the same only if their parameters are, so one name with a 0 in one place and a -0 in another is a conflict.
 - A bin includes its low, and only the last one includes its high. A histogram whose ends are equal has one bin. `histogram` gives no bins if no value is finite.
 - A bin's edges are worked out in decimals, so a bin that should start at 0.3 does, and has the 0.3s. If the ends have too many digits for that (about 14, and fewer with many bins), an edge may be off by a rounding error. A range that's centered on 0, with an even number of bins, is always split at 0.

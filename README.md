@@ -97,8 +97,10 @@ A call fails with a `Problem`, which prints as a sentence.
 | `:undefined_in_world` | In a world that wasn't excluded, the formula or a condition has no value, as after 0 / 0. Guard a value with `choose` or `given`, and a condition with `or_else` or another `given`. Infinity counts as a value. Only drawn worlds are looked at, so a decision that's settled early can miss a rare one. |
 | `:all_excluded` | A sample kept no worlds. |
 
-## Speed
-On one core, bench/main.stet samples the cost of a 100-task project in a million worlds in about a second. A question takes about 700 bytes for each distinct part of its formula, and a sample keeps 8 bytes for each world.
+## Speed and memory
+On one core, bench/main.stet samples the cost of a 100-task project in a million worlds in about a second. A question takes about 700 bytes for each distinct part of its formula.
+
+**Worlds and bins have no limit, so bound any such number that comes from outside** before you pass it on. A sample takes 8 bytes for each world that it keeps, and a histogram takes 24 bytes for each bin. A decision keeps only its counts, so a large budget costs time and not memory.
 
 ## What's proved, and what's only tested
 core/meaning.stet says what a formula means, one world at a time: each input has one value there, and a world is kept unless it violates a condition somewhere in the formula. These are proved against that definition. **They assume that two different parts of a formula never have the same fingerprint,** which is a SHA-256 hash.
@@ -126,4 +128,4 @@ These are only tested:
 - That a histogram's bins are equally wide, and that a round edge such as 0.3 is exact.
 - That a stage is 64 worlds, and the defaults.
 
-One rule is checked at run time: if you make a `Decision` yourself, its counts mustn't be negative, or add up to more than an Int holds.
+One rule is checked at run time: if you make or edit a `Decision` yourself, its counts mustn't be negative, or add up to more than an Int holds.
