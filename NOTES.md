@@ -6,10 +6,14 @@
 3. A yes or a no is wrong no more often than the risk that I chose.
 4. A question draws no more worlds than my budget, and stops at the first stage that settles it. If none does, the answer is undecided.
 5. Percentiles and histograms describe exactly the worlds that were kept. None is lost, counted twice or made up.
-6. Each input follows the distribution that I gave it, independently of the others.
+6. Each input follows the distribution that I gave it. Joining a group never changes that, whatever the correlation or direction.
 7. The same question with the same seed gets the same answer.
 8. No formula or question makes the package panic or run forever, unless memory runs out.
 9. No operation takes an integer as an operand, so a fraction of integers that I write there is refused before my program runs.
+10. Two inputs move together exactly as much as the innermost group that holds both says, and otherwise are independent.
+11. A formula with no groups gets exactly the answers that it got before there were groups, for every seed, and as fast.
+12. Given the seed, an input's value in a world is the same whichever formula asks, whatever other members exist, and in whatever order they were made.
+13. Members and nesting have no limit, and time and memory grow only in step with the number of members and groups.
 
 ## Other rules
 - A condition holds for the whole formula, even from a branch that a world doesn't take. So `rain.choose(delay.given(rain), 0.0)` excludes every dry world, and `choose` can't guard a condition that's undefined.
@@ -22,6 +26,9 @@
 - For any threshold below 1, a decision that keeps no worlds, as with a budget of 0, is undecided.
 - A comparison with an undefined value is undefined, and not false. But a false side settles `and_also`, a true side settles `or_else`, and a violated condition excludes a world, whatever else is undefined there.
 - Arithmetic is that of 64-bit floats, so 1 / 0 and a result that's too large are infinite. So is a draw from `normal` or `roughly` that overflows on the way, as it may with extreme parameters. A range that's wider than the largest float is refused.
-- Two distributions are the same only if their parameters are, so one name with a 0 in one place and a -0 in another is a conflict.
+- Two distributions are the same only if their parameters are, so one name with a 0 in one place and a -0 in another is a conflict. But a group's correlation of -0 is the same as 0, and a member's list is the same in any order, since neither changes a value in any world.
+- If a formula gives a group two correlations or two places, the conflict names that group, and not the groups or members that differ only by being in it.
+- A group can be made inside one with its own name, but any question about its members then fails as a conflict.
+- A member keeps its distribution, but not the values that a seed gave it outside the group, even at a correlation of 0.
 - A bin includes its low, and only the last one includes its high. A histogram whose ends are equal has one bin. `histogram` gives no bins if no value is finite.
 - A bin's edges are worked out in decimals, so a bin that should start at 0.3 does, and has the 0.3s. If the ends have too many digits for that (about 14, and fewer with many bins), an edge may be off by a rounding error. A range that's centered on 0, with an even number of bins, is always split at 0.
