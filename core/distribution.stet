@@ -66,6 +66,41 @@ pub fn Distribution.fill(self, edit values: [F64], edit rng: Rng) {
   }
 }
 
+// Returns the value that's at the same percentile as this score is on the standard bell curve.
+pub fn Distribution.at_score(self, score: F64) -> F64 {
+  proved require @flaw() is none
+
+  // Not even the most extreme score changes what's certain, or makes up an item of a list.
+  claim if self is :chance(probability) and probability == 1.0 { result == 1.0 }
+  claim if self is :one_of(choices) {
+    any choice in choices { identical(choice, result) }
+  }
+
+  match self {
+    :uniform(range) => range.at(share_below(score))
+    :triangular(triangle) => triangle.quantile(share_below(score))
+    :normal(bell) => bell.at(score)
+    :log_normal(range) if range.is_narrow() => range.bell().at(score)
+    :log_normal(range) => range.bell_of_logarithm().at(score).exp()
+    // The list has to be in order. A share of 1 belongs to its last item.
+    :one_of(choices) =>
+      choices[(share_below(score) * F64(choices.size)).floor().to_int_clamped(0, choices.size - 1)]
+    // The share above a very low score is rounded to 1, which is below no probability.
+    :chance(probability) => truth(share_below(-score) < probability or probability == 1.0)
+  }
+}
+
+// Returns the same distribution, with any list in the order that `at_score` needs.
+pub fn Distribution.in_order(take self) -> Distribution {
+  :one_of(choices) = self else return self
+
+  // The reciprocal puts -0 before 0, so that nothing is left of the order that they came in.
+  :one_of(choices.sorted_by(choice => (choice, 1.0 / choice)))
+}
+
+// Returns the share of the standard bell curve that's below this score.
+fn share_below(score: F64) -> F64 { (-score / (2.0).sqrt()).erfc() / 2.0 }
+
 fn Range.flaw(self) -> Text? {
   if not (@high - @low).is_finite() { return "its range must have a finite width" }
   if @low > @high { return "its low must not be above its high" }
