@@ -14,6 +14,7 @@ import ./core/decision
 import ./core/distribution { Bell, Distribution, Range, Triangle }
 import ./core/evidence
 import ./core/graph { Node, has_no_collision }
+import ./core/group as groups
 import ./core/histogram
 import ./core/input as inputs
 import ./core/meaning { has_problem }
@@ -23,6 +24,7 @@ import ./core/samples
 
 pub type Problem = problem.Problem
 pub type BadInput = problem.BadInput
+pub type BadGroup = problem.BadGroup
 pub type Samples = samples.Samples
 pub type Histogram = histogram.Histogram
 pub type Bin = histogram.Bin
@@ -85,6 +87,25 @@ pub fn chance(name: Str, probability: F64) -> Event fails Problem {
 
 fn input(name: Str, take shape: Distribution) -> Frozen<Node> fails Problem {
   graph.node(:input(Frozen.of(inputs.Input(name, shape))))
+}
+
+// Groups
+
+// Inputs that move together. A group is known by its name, which an input may have too. It's cheap
+// to copy.
+pub type Group { node: Frozen<Node> }
+
+// Makes a group whose members have this correlation, from 0 to 1. If it's inside another group, it
+// can't be below that one's, which is what its members have with the rest of that one.
+pub fn group(name: Str, correlation: F64, inside: Group? = none) -> Group fails Problem {
+  claim succeeds
+    == (0.0 <= correlation <= 1.0
+      and if inside is some(other) { not correlation < other.node.term.correlation() })
+  claim if fails problem { problem is :bad_group(refused) and refused.name == name }
+
+  outer = inside?.node else exactly(0).node
+  inner = groups.Group(name, correlation, outer.term.correlation())
+  Group { node: graph.node(:group(Frozen.of(inner), outer)) }
 }
 
 // Arithmetic

@@ -1,6 +1,7 @@
 // The expression graph. A node never changes, and is shared by all the formulas that use it.
 
 import sha256 { Sha256 }
+import ./group { Group }
 import ./input { Input }
 import ./operation { Binary, Unary }
 
@@ -8,6 +9,9 @@ import ./operation { Binary, Unary }
 pub type Term<Link: Owned> =
   | constant(F64)
   | input(Frozen<Input>)
+  // A group, and the one around it or else the constant 0. Its value is the part of their scores
+  // that all of its members share.
+  | group(Frozen<Group>, Link)
   | unary(Unary, Link)
   | binary(Binary, Link, Link)
   | branch(Link, Link, Link)  // An event, the value if it happens, and the value if it doesn't.
@@ -42,6 +46,10 @@ fn fingerprint_of(term: Term<Frozen<Node>>) -> Fingerprint {
       for parameter in parameters { hash.add(parameter.bits().le_bytes()) }
       hash.add(input.name)
     }
+    :group(group, _) => {
+      hash.add("group {group.correlation.bits()};")
+      hash.add(group.name)
+    }
     :unary(operation, _) => hash.add("unary {operation.name};")
     :binary(operation, _, _) => hash.add("binary {operation.name};")
     :branch(_, _, _) => hash.add("branch;")
@@ -56,9 +64,23 @@ fn fingerprint_of(term: Term<Frozen<Node>>) -> Fingerprint {
 pub fn Term.operands<Link: Owned + Copy>(self) -> List<Link> {
   match self {
     :constant(_) | :input(_) => []
-    :unary(_, a) => [a]
+    :group(_, a) | :unary(_, a) => [a]
     :binary(_, a, b) | :given(a, b) => [a, b]
     :branch(test, a, b) => [test, a, b]
+  }
+}
+
+// The correlation within a group. Outside of any, it's 0.
+pub fn Term.correlation(self) -> F64 {
+  if self is :group(group, _) { group.correlation } else { 0.0 }
+}
+
+// The seed of the random numbers that this operation draws, if it draws any.
+pub fn Term.own_seed(self, seed: Int) -> u64 {
+  match self {
+    :input(input) => input.own_seed(seed)
+    :group(group, _) => group.own_seed(seed)
+    :constant(_) | :unary(_, _) | :binary(_, _, _) | :branch(_, _, _) | :given(_, _) => 0
   }
 }
 
@@ -66,7 +88,7 @@ pub fn Term.operands<Link: Owned + Copy>(self) -> List<Link> {
 pub spec fn is_part(part: Frozen<Node>, formula: Frozen<Node>) -> Bool {
   identical(part, formula) or match formula.term {
     :constant(_) | :input(_) => false
-    :unary(_, a) => is_part(part, a)
+    :group(_, a) | :unary(_, a) => is_part(part, a)
     :binary(_, a, b) | :given(a, b) => is_part(part, a) or is_part(part, b)
     :branch(test, a, b) => is_part(part, test) or is_part(part, a) or is_part(part, b)
   }
@@ -89,7 +111,7 @@ pub spec fn height(formula: Frozen<Node>) -> Int {
 
   match formula.term {
     :constant(_) | :input(_) => 0
-    :unary(_, a) => 1 + height(a)
+    :group(_, a) | :unary(_, a) => 1 + height(a)
     :binary(_, a, b) | :given(a, b) => 1 + max(height(a), height(b))
     :branch(test, a, b) => 1 + max(height(test), max(height(a), height(b)))
   }
@@ -104,7 +126,7 @@ pub proof fn operand_is_part(operand: Frozen<Node>, part: Frozen<Node>, formula:
 pub spec fn is_operand(operand: Frozen<Node>, of: Frozen<Node>) -> Bool {
   match of.term {
     :constant(_) | :input(_) => false
-    :unary(_, a) => identical(operand, a)
+    :group(_, a) | :unary(_, a) => identical(operand, a)
     :binary(_, a, b) | :given(a, b) => identical(operand, a) or identical(operand, b)
     :branch(test, a, b) =>
       identical(operand, test) or identical(operand, a) or identical(operand, b)

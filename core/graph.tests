@@ -21,6 +21,12 @@ fn built_on(operands: [Frozen<Node>]) -> List<Frozen<Node>> {
   var all = List<Frozen<Node>>()
   for a in operands {
     for operation in Unary.all { all.push(node(:unary(operation, a))) }
+    for name in ["", "x", "x;"] {
+      for correlation in [0.0, 5e-324, 0.5] {
+        all.push(node(:group(Frozen.of(Group(name, correlation, 0)), a)))
+      }
+    }
+
     for b in operands {
       for operation in Binary.all { all.push(node(:binary(operation, a, b))) }
       all.push(node(:given(a, b)))

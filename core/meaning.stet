@@ -2,6 +2,8 @@
 // definitions, which know nothing of steps or stages, and are never run.
 
 import ./graph { Node, is_part }
+import ./group { draws, widen }
+import ./input { batch_size }
 import ./operation { branch }
 import ./problem { Problem }
 
@@ -10,12 +12,26 @@ pub spec fn value_in(formula: Frozen<Node>, seed: Int, world: Int) -> F64 {
   match formula.term {
     :constant(value) => value
     :input(input) => input.value_in(seed, world)
+    :group(inner, outer) => widen(
+      value_in(outer, seed, world),
+      own_draw(formula, seed, world),
+      outer.term.correlation(),
+      inner.correlation,
+    )
     :unary(operation, a) => operation.apply(value_in(a, seed, world))
     :binary(operation, a, b) => operation.apply(value_in(a, seed, world), value_in(b, seed, world))
     :branch(test, a, b) =>
       branch(value_in(test, seed, world), value_in(a, seed, world), value_in(b, seed, world))
     :given(a, _) => value_in(a, seed, world)
   }
+}
+
+spec fn own_draw(part: Frozen<Node>, seed: Int, world: Int) -> F64 {
+  if not (Int.min_value() <= seed <= Int.max_value() and 0 <= world <= Int.max_value()) {
+    return F64.nan()  // No question can ask about such a world.
+  }
+
+  draws(part.term.own_seed(seed), world / batch_size)[world % batch_size]
 }
 
 // True if the formula gives this name two different distributions.
@@ -93,7 +109,7 @@ pub spec fn has_problem(formula: Frozen<Node>, seed: Int, count: Int, problem: P
     :conflicting_inputs(name) => has_conflict(formula, name)
     :undefined_in_world(world) => is_first_undefined(world, formula, seed, 0, count)
     :all_excluded(drawn) => drawn == count and excluded_count(formula, seed, count) == count
-    :bad_input(_) | :bad_question(_) => false
+    :bad_input(_) | :bad_group(_) | :bad_question(_) => false
   }
 }
 

@@ -1,17 +1,20 @@
 // Everything that the package can fail with.
 pub type Problem =
   | bad_input(BadInput)
+  | bad_group(BadGroup)
   | conflicting_inputs(Text)  // One formula has two different inputs with this name.
   | bad_question(Text)        // This says what the question's arguments have to be.
   | undefined_in_world(Int)   // Worlds are numbered from 0.
   | all_excluded(Int)         // A sample drew this many worlds, and each violated a condition.
 
 pub data BadInput { name: Text, reason: Text }
+pub data BadGroup { name: Text, reason: Text }
 
 pub Problem is Shown {
   fn text(self) -> Text {
     match self {
       :bad_input(input) => "can't make the input \"{input.name}\": {input.reason}"
+      :bad_group(group) => "can't make the group \"{group.name}\": {group.reason}"
       :conflicting_inputs(name) => "two different inputs are both named \"{name}\""
       :bad_question(reason) => reason
       :undefined_in_world(world) => "the formula has no value in world {world}, as after 0 / 0"

@@ -4,6 +4,7 @@
 // that batch. An input has one step, so everything that uses it reads the same column.
 
 import ./graph { Node, has_no_collision }
+import ./group { draws, widen }
 import ./input { Column, batch_size }
 import ./meaning { has_conflict, is_first_undefined, is_kept, is_undefined, kept_values, value_in }
 import ./operation { Binary, branch, truth }
@@ -16,14 +17,12 @@ pub type Worlds {
   pub readonly formula: ProofOnly<Frozen<Node>>,
   pub readonly seed: ProofOnly<Int>,
   plan: Plan,
-  input_seeds: List<u64>,  // These and the columns have the same positions as the steps.
+  own_seeds: List<u64>,  // These and the columns have the same positions as the steps.
   columns: List<Column>,
 }
-  claim @input_seeds.size == @plan.steps.size and @columns.size == @plan.steps.size
+  claim @own_seeds.size == @plan.steps.size and @columns.size == @plan.steps.size
   claim if has_no_collision(@formula) { is_flattening(@plan.steps, @plan.nodes, @formula) }
-  claim every at, step in @plan.steps {
-    if step is :input(input) { @input_seeds[at] == input.own_seed(@seed) }
-  }
+  claim every at, step in @plan.steps { @own_seeds[at] == step.own_seed(@seed) }
 
 pub fn Worlds.new(formula: Frozen<Node>, seed: Int) -> Worlds fails Problem {
   claim if succeeds { identical(result.formula, formula) and result.seed == seed }
@@ -37,9 +36,9 @@ pub fn Worlds.new(formula: Frozen<Node>, seed: Int) -> Worlds fails Problem {
   }
 
   plan = Plan.new(formula)
-  input_seeds = plan.steps.map(step => if step is :input(input) { input.own_seed(seed) } else { 0 })
+  own_seeds = plan.steps.map(step => step.own_seed(seed))
   columns = List.filled(plan.steps.size, [0.0; batch_size])
-  Worlds { formula: proof_only(formula), seed: proof_only(seed), plan, input_seeds, columns }
+  Worlds { formula: proof_only(formula), seed: proof_only(seed), plan, own_seeds, columns }
 }
 
 // Draws the first `count` worlds of a batch, and returns the formula's value in each one that's
@@ -186,7 +185,7 @@ fn Worlds.evaluate(edit self, batch: Int, count: BatchCount) {
       }
     }
 
-    fill(edit @columns[at][..count], step, @columns[..at], @input_seeds[at], batch)
+    fill(edit @columns[at][..count], step, @plan.steps, @columns[..at], @own_seeds[at], batch)
     prove if has_no_collision(@formula) { stands_for(step, @plan.nodes[at], @plan.nodes) }
     prove if has_no_collision(@formula) {
       every world in 0..count {
@@ -198,9 +197,9 @@ fn Worlds.evaluate(edit self, batch: Int, count: BatchCount) {
   }
 }
 
-fn fill(edit values: [F64], step: Step, earlier: [Column], seed: u64, batch: Int) {
+fn fill(edit values: [F64], step: Step, steps: [Step], earlier: [Column], seed: u64, batch: Int) {
   require values.size <= batch_size
-  proved require reads_below(step, earlier.size)
+  proved require reads_below(step, earlier.size), earlier.size <= steps.size
 
   claim every world in 0..values.size { follows(values[world], step, earlier, world) }
   claim if step is :input(input) { identical(values, input.draw(seed, batch)[..values.size]) }
@@ -208,6 +207,12 @@ fn fill(edit values: [F64], step: Step, earlier: [Column], seed: u64, batch: Int
   match step {
     :constant(value) => values.fill(value)
     :input(input) => values.copy_from(input.draw(seed, batch)[..values.size])
+    :group(inner, outer) => {
+      (own, around) = (draws(seed, batch), steps[outer].correlation())
+      for world in 0..values.size {
+        values[world] = widen(earlier[outer][world], own[world], around, inner.correlation)
+      }
+    }
     :given(a, _) => values.copy_from(earlier[a][..values.size])
     :unary(operation, a) => {
       for world in 0..values.size { values[world] = operation.apply(earlier[a][world]) }
@@ -231,7 +236,7 @@ spec fn follows(value: F64, step: Step, earlier: [Column], world: Int) -> Bool {
 
   match step {
     :constant(constant) => identical(value, constant)
-    :input(_) => true
+    :input(_) | :group(_, _) => true
     :given(a, _) => identical(value, earlier[a][world])
     :unary(operation, a) => identical(value, operation.apply(earlier[a][world]))
     :binary(operation, a, b) =>

@@ -1,0 +1,53 @@
+// A group of inputs that move together, as bell curves do (a Gaussian copula).
+//
+// A member's score is a sum of independent normal draws: one for each group that holds it, and one
+// of its own. A group's draw brings the sum's variance up to that group's correlation, and the
+// member's brings it up to 1. So each score is standard normal. Two members share the sum as far as
+// the innermost group that holds both, and its variance there is their correlation.
+
+import random
+import sha256 { Sha256 }
+import ./input { Column, batch_size }
+import ./problem { BadGroup, Problem }
+
+pub type Group { pub readonly name: Text, pub readonly correlation: F64 }
+  claim 0.0 <= @correlation <= 1.0
+
+// `around` is the correlation of the group that this one is inside, or 0 if there's none.
+pub fn Group.new(name: Str, correlation: F64, around: F64) -> Group fails Problem {
+  if not 0.0 <= correlation <= 1.0 {
+    fail :bad_group(BadGroup { name, reason: "its correlation must be a number from 0 to 1" })
+  }
+
+  if correlation < around {
+    reason = "its correlation must not be below that of the group around it"
+    fail :bad_group(BadGroup { name, reason })
+  }
+
+  Group { name, correlation: correlation.abs() }  // This makes -0 the same as 0.
+}
+
+// No input's text begins as this one does, so a group shares nothing with an input of its name.
+pub fn Group.own_seed(self, seed: Int) -> u64 {
+  claim never panics
+  claim terminates
+
+  var hash = Sha256.new()
+  hash.add("group {seed};")
+  hash.digest_with(@name).load_le64(0)
+}
+
+// Returns a standard normal draw for each world of a batch.
+pub fn draws(own_seed: u64, batch: Int) -> Column {
+  claim never panics
+  claim terminates
+
+  var values: Column = [0.0; batch_size], rng = random.stream(own_seed, batch)
+  for edit value in values { value = rng.normal() }
+  values
+}
+
+// Adds enough of a standard normal draw to a sum to raise its variance from `low` to `high`.
+pub inline fn widen(sum: F64, draw: F64, low: F64, high: F64) -> F64 {
+  sum + (high - low).sqrt() * draw
+}
