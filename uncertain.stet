@@ -1,7 +1,7 @@
 // Builds formulas from uncertain inputs, and answers questions about them by sampling.
 //
 // An input is known by its name, and takes one value in each world. So two things that can turn
-// out differently need two names.
+// out differently need two names. Inputs are independent, unless a group holds them together.
 
 pub module
 
@@ -25,6 +25,7 @@ import ./core/samples
 pub type Problem = problem.Problem
 pub type BadInput = problem.BadInput
 pub type BadGroup = problem.BadGroup
+pub type Direction = groups.Direction
 pub type Samples = samples.Samples
 pub type Histogram = histogram.Histogram
 pub type Bin = histogram.Bin
@@ -55,38 +56,53 @@ pub F64 is Operand {
 pub fn exactly(value: F64) -> Quantity { Quantity { node: graph.node(:constant(value)) } }
 
 // An input that's equally likely to be anywhere from low to high.
-pub fn uniform(name: Str, low: F64, high: F64) -> Quantity fails Problem {
-  Quantity { node: input(name, :uniform(Range { low, high })) }
+pub fn uniform(name: Str, low: F64, high: F64, member: Membership? = none) -> Quantity
+    fails Problem {
+  Quantity { node: input(name, :uniform(Range { low, high }), member) }
 }
 
 // An input that's always from low to high, and more often near its likeliest value.
-pub fn triangular(name: Str, low: F64, likeliest: F64, high: F64) -> Quantity fails Problem {
-  Quantity { node: input(name, :triangular(Triangle { range: Range { low, high }, likeliest })) }
+pub fn triangular(
+  name: Str,
+  low: F64,
+  likeliest: F64,
+  high: F64,
+  member: Membership? = none,
+) -> Quantity fails Problem {
+  Quantity {
+    node: input(name, :triangular(Triangle { range: Range { low, high }, likeliest }), member),
+  }
 }
 
 // An input on a bell curve, with this mean and standard deviation.
-pub fn normal(name: Str, mean: F64, deviation: F64) -> Quantity fails Problem {
-  Quantity { node: input(name, :normal(Bell { mean, deviation })) }
+pub fn normal(name: Str, mean: F64, deviation: F64, member: Membership? = none) -> Quantity
+    fails Problem {
+  Quantity { node: input(name, :normal(Bell { mean, deviation }), member) }
 }
 
 // An input that's from low to high nine times in ten. It's log-normal, so like most costs and
 // durations it's never negative, and can overrun by more than it can fall short.
-pub fn roughly(name: Str, low: F64, high: F64) -> Quantity fails Problem {
-  Quantity { node: input(name, :log_normal(Range { low, high })) }
+pub fn roughly(name: Str, low: F64, high: F64, member: Membership? = none) -> Quantity
+    fails Problem {
+  Quantity { node: input(name, :log_normal(Range { low, high }), member) }
 }
 
 // An input that's equally likely to be each item of a list, such as past measurements.
-pub fn one_of(name: Str, values: [F64]) -> Quantity fails Problem {
-  Quantity { node: input(name, :one_of(values)) }
+pub fn one_of(name: Str, values: [F64], member: Membership? = none) -> Quantity fails Problem {
+  Quantity { node: input(name, :one_of(values), member) }
 }
 
 // An input that happens with this probability, from 0 to 1.
-pub fn chance(name: Str, probability: F64) -> Event fails Problem {
-  Event { node: input(name, :chance(probability)) }
+pub fn chance(name: Str, probability: F64, member: Membership? = none) -> Event fails Problem {
+  Event { node: input(name, :chance(probability), member) }
 }
 
-fn input(name: Str, take shape: Distribution) -> Frozen<Node> fails Problem {
-  graph.node(:input(Frozen.of(inputs.Input(name, shape))))
+fn input(name: Str, take shape: Distribution, member: Membership?) -> Frozen<Node> fails Problem {
+  graph.node(match member {
+    none => :input(Frozen.of(inputs.Input(name, shape)))
+    some(place) =>
+      :member(Frozen.of(inputs.Input(name, shape.in_order())), place.direction, place.group.node)
+  })
 }
 
 // Groups
@@ -94,6 +110,9 @@ fn input(name: Str, take shape: Distribution) -> Frozen<Node> fails Problem {
 // Inputs that move together. A group is known by its name, which an input may have too. It's cheap
 // to copy.
 pub type Group { node: Frozen<Node> }
+
+// A group and a direction. An input takes one as it's made, so nothing else can be a member.
+pub type Membership { group: Group, direction: Direction }
 
 // Makes a group whose members have this correlation, from 0 to 1. If it's inside another group, it
 // can't be below that one's, which is what its members have with the rest of that one.
@@ -106,6 +125,12 @@ pub fn group(name: Str, correlation: F64, inside: Group? = none) -> Group fails 
   outer = inside?.node else exactly(0).node
   inner = groups.Group(name, correlation, outer.term.correlation())
   Group { node: graph.node(:group(Frozen.of(inner), outer)) }
+}
+
+// Pass this as an input's last argument, as in `normal("steel", 90, 5, site.member())`. The input
+// then moves with this group, or `:against` it, and its own distribution stays as it is.
+pub fn Group.member(self, direction: Direction = :along) -> Membership {
+  Membership { group: self, direction }
 }
 
 // Arithmetic

@@ -1,7 +1,7 @@
 // The expression graph. A node never changes, and is shared by all the formulas that use it.
 
 import sha256 { Sha256 }
-import ./group { Group }
+import ./group { Direction, Group }
 import ./input { Input }
 import ./operation { Binary, Unary }
 
@@ -12,6 +12,7 @@ pub type Term<Link: Owned> =
   // A group, and the one around it or else the constant 0. Its value is the part of their scores
   // that all of its members share.
   | group(Frozen<Group>, Link)
+  | member(Frozen<Input>, Direction, Link)  // An input that's in a group, and that group.
   | unary(Unary, Link)
   | binary(Binary, Link, Link)
   | branch(Link, Link, Link)  // An event, the value if it happens, and the value if it doesn't.
@@ -39,12 +40,10 @@ fn fingerprint_of(term: Term<Frozen<Node>>) -> Fingerprint {
   var hash = Sha256.new()
   match term {
     :constant(value) => hash.add("constant {value.bits()};")
-    :input(input) => {
-      // This hashes bits and not text, in which 0 and -0 look the same.
-      (kind, parameters) = input.distribution.definition()
-      hash.add("input {kind} {parameters.size};")
-      for parameter in parameters { hash.add(parameter.bits().le_bytes()) }
-      hash.add(input.name)
+    :input(input) => add_input(edit hash, input)
+    :member(input, direction, _) => {
+      hash.add("member {direction.name};")
+      add_input(edit hash, input)
     }
     :group(group, _) => {
       hash.add("group {group.correlation.bits()};")
@@ -61,10 +60,18 @@ fn fingerprint_of(term: Term<Frozen<Node>>) -> Fingerprint {
   hash.digest()
 }
 
+fn add_input(edit hash: Sha256, input: Input) {
+  // This hashes bits and not text, in which 0 and -0 look the same.
+  (kind, parameters) = input.distribution.definition()
+  hash.add("input {kind} {parameters.size};")
+  for parameter in parameters { hash.add(parameter.bits().le_bytes()) }
+  hash.add(input.name)
+}
+
 pub fn Term.operands<Link: Owned + Copy>(self) -> List<Link> {
   match self {
     :constant(_) | :input(_) => []
-    :group(_, a) | :unary(_, a) => [a]
+    :group(_, a) | :member(_, _, a) | :unary(_, a) => [a]
     :binary(_, a, b) | :given(a, b) => [a, b]
     :branch(test, a, b) => [test, a, b]
   }
@@ -78,7 +85,7 @@ pub fn Term.correlation(self) -> F64 {
 // The seed of the random numbers that this operation draws, if it draws any.
 pub fn Term.own_seed(self, seed: Int) -> u64 {
   match self {
-    :input(input) => input.own_seed(seed)
+    :input(input) | :member(input, _, _) => input.own_seed(seed)
     :group(group, _) => group.own_seed(seed)
     :constant(_) | :unary(_, _) | :binary(_, _, _) | :branch(_, _, _) | :given(_, _) => 0
   }
@@ -88,7 +95,7 @@ pub fn Term.own_seed(self, seed: Int) -> u64 {
 pub spec fn is_part(part: Frozen<Node>, formula: Frozen<Node>) -> Bool {
   identical(part, formula) or match formula.term {
     :constant(_) | :input(_) => false
-    :group(_, a) | :unary(_, a) => is_part(part, a)
+    :group(_, a) | :member(_, _, a) | :unary(_, a) => is_part(part, a)
     :binary(_, a, b) | :given(a, b) => is_part(part, a) or is_part(part, b)
     :branch(test, a, b) => is_part(part, test) or is_part(part, a) or is_part(part, b)
   }
@@ -111,7 +118,7 @@ pub spec fn height(formula: Frozen<Node>) -> Int {
 
   match formula.term {
     :constant(_) | :input(_) => 0
-    :group(_, a) | :unary(_, a) => 1 + height(a)
+    :group(_, a) | :member(_, _, a) | :unary(_, a) => 1 + height(a)
     :binary(_, a, b) | :given(a, b) => 1 + max(height(a), height(b))
     :branch(test, a, b) => 1 + max(height(test), max(height(a), height(b)))
   }
@@ -126,7 +133,7 @@ pub proof fn operand_is_part(operand: Frozen<Node>, part: Frozen<Node>, formula:
 pub spec fn is_operand(operand: Frozen<Node>, of: Frozen<Node>) -> Bool {
   match of.term {
     :constant(_) | :input(_) => false
-    :group(_, a) | :unary(_, a) => identical(operand, a)
+    :group(_, a) | :member(_, _, a) | :unary(_, a) => identical(operand, a)
     :binary(_, a, b) | :given(a, b) => identical(operand, a) or identical(operand, b)
     :branch(test, a, b) =>
       identical(operand, test) or identical(operand, a) or identical(operand, b)

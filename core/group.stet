@@ -13,6 +13,9 @@ import ./problem { BadGroup, Problem }
 pub type Group { pub readonly name: Text, pub readonly correlation: F64 }
   claim 0.0 <= @correlation <= 1.0
 
+// Whether a member moves with its group or against it.
+pub type Direction = along | against
+
 // `around` is the correlation of the group that this one is inside, or 0 if there's none.
 pub fn Group.new(name: Str, correlation: F64, around: F64) -> Group fails Problem {
   if not 0.0 <= correlation <= 1.0 {
@@ -50,4 +53,10 @@ pub fn draws(own_seed: u64, batch: Int) -> Column {
 // Adds enough of a standard normal draw to a sum to raise its variance from `low` to `high`.
 pub inline fn widen(sum: F64, draw: F64, low: F64, high: F64) -> F64 {
   sum + (high - low).sqrt() * draw
+}
+
+// Returns a member's score, from the sum that its group shares and a draw of its own.
+pub inline fn score(sum: F64, draw: F64, correlation: F64, direction: Direction) -> F64 {
+  along = widen(sum, draw, correlation, 1.0)
+  if direction == :against { -along } else { along }
 }

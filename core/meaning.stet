@@ -2,7 +2,7 @@
 // definitions, which know nothing of steps or stages, and are never run.
 
 import ./graph { Node, is_part }
-import ./group { draws, widen }
+import ./group { draws, score, widen }
 import ./input { batch_size }
 import ./operation { branch }
 import ./problem { Problem }
@@ -17,6 +17,14 @@ pub spec fn value_in(formula: Frozen<Node>, seed: Int, world: Int) -> F64 {
       own_draw(formula, seed, world),
       outer.term.correlation(),
       inner.correlation,
+    )
+    :member(input, direction, group) => input.distribution.at_score(
+      score(
+        value_in(group, seed, world),
+        own_draw(formula, seed, world),
+        group.term.correlation(),
+        direction,
+      )
     )
     :unary(operation, a) => operation.apply(value_in(a, seed, world))
     :binary(operation, a, b) => operation.apply(value_in(a, seed, world), value_in(b, seed, world))

@@ -68,6 +68,10 @@ pub spec fn stands_for(step: Step, node: Frozen<Node>, nodes: [Frozen<Node>]) ->
     :constant(value) => step is :constant(same) and identical(same, value)
     :input(input) => step is :input(same) and identical(same, input)
     :group(group, a) => step is :group(same, i) and identical(same, group) and is_at(a, nodes, i)
+    :member(input, direction, a) => step is :member(same, way, i)
+      and identical(same, input)
+      and way == direction
+      and is_at(a, nodes, i)
     :unary(operation, a) => step is :unary(same, i) and same == operation and is_at(a, nodes, i)
     :binary(operation, a, b) => step is :binary(same, i, j)
       and same == operation
@@ -166,6 +170,7 @@ fn step_of(node: Frozen<Node>, positions: Map<Fingerprint, Size>) -> Step {
     :constant(value) => :constant(value)
     :input(input) => :input(input)
     :group(group, a) => :group(group, positions[a.fingerprint])
+    :member(input, direction, a) => :member(input, direction, positions[a.fingerprint])
     :unary(operation, a) => :unary(operation, positions[a.fingerprint])
     :binary(operation, a, b) =>
       :binary(operation, positions[a.fingerprint], positions[b.fingerprint])
@@ -220,7 +225,7 @@ spec fn is_in_order(steps: [Step]) -> Bool {
 pub spec fn reads_below(step: Step, position: Int) -> Bool {
   match step {
     :constant(_) | :input(_) => true
-    :group(_, a) | :unary(_, a) => a < position
+    :group(_, a) | :member(_, _, a) | :unary(_, a) => a < position
     :binary(_, a, b) | :given(a, b) => a < position and b < position
     :branch(test, a, b) => test < position and a < position and b < position
   }
@@ -270,7 +275,7 @@ proof fn has_every_part(plan: Plan, root: Frozen<Node>, at: Int, part: Frozen<No
 
   match plan.steps[at] {
     :constant(_) | :input(_) => {}
-    :group(_, a) | :unary(_, a) => has_every_part(plan, root, a, part)
+    :group(_, a) | :member(_, _, a) | :unary(_, a) => has_every_part(plan, root, a, part)
     :binary(_, a, b) | :given(a, b) => {
       has_every_part(plan, root, a, part)
       has_every_part(plan, root, b, part)

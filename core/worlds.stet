@@ -1,10 +1,10 @@
 // Draws worlds, and works out a formula's value in each.
 //
 // Worlds are drawn a batch at a time, and each step of the plan fills a column with its values in
-// that batch. An input has one step, so everything that uses it reads the same column.
+// that batch. An input or a group has one step, so everything that uses it reads the same column.
 
 import ./graph { Node, has_no_collision }
-import ./group { draws, widen }
+import ./group { draws, score, widen }
 import ./input { Column, batch_size }
 import ./meaning { has_conflict, is_first_undefined, is_kept, is_undefined, kept_values, value_in }
 import ./operation { Binary, branch, truth }
@@ -213,6 +213,13 @@ fn fill(edit values: [F64], step: Step, steps: [Step], earlier: [Column], seed: 
         values[world] = widen(earlier[outer][world], own[world], around, inner.correlation)
       }
     }
+    :member(input, direction, group) => {
+      (own, correlation) = (draws(seed, batch), steps[group].correlation())
+      for world in 0..values.size {
+        own_score = score(earlier[group][world], own[world], correlation, direction)
+        values[world] = input.distribution.at_score(own_score)
+      }
+    }
     :given(a, _) => values.copy_from(earlier[a][..values.size])
     :unary(operation, a) => {
       for world in 0..values.size { values[world] = operation.apply(earlier[a][world]) }
@@ -236,7 +243,7 @@ spec fn follows(value: F64, step: Step, earlier: [Column], world: Int) -> Bool {
 
   match step {
     :constant(constant) => identical(value, constant)
-    :input(_) | :group(_, _) => true
+    :input(_) | :group(_, _) | :member(_, _, _) => true
     :given(a, _) => identical(value, earlier[a][world])
     :unary(operation, a) => identical(value, operation.apply(earlier[a][world]))
     :binary(operation, a, b) =>
