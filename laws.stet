@@ -55,7 +55,7 @@ pub proof fn minus_itself_has_a_value(x: Quantity, worlds: Int, seed: Int) {
     meaning.is_condition(event, formula) == meaning.is_condition(event, x.node)
   }
 
-  prove every name: Text {
+  prove every name: graph.Name {
     meaning.has_conflict(formula, name) == meaning.has_conflict(x.node, name)
   }
 

@@ -109,7 +109,7 @@ pub spec fn is_stopped_by(
   seed: Int,
 ) -> Bool {
   has_problem(event, seed, budget, problem) and match problem {
-    :conflicting_inputs(_) => true
+    :conflicting_inputs(_) | :conflicting_groups(_) => true
     :undefined_in_world(world) => is_open_until(world + 1, event, threshold, risk, seed)
     else => false
   }

@@ -18,6 +18,9 @@ pub type Term<Link: Owned> =
   | branch(Link, Link, Link)  // An event, the value if it happens, and the value if it doesn't.
   | given(Link, Link)         // A value, and an event that a world needs in order to be kept.
 
+// What an input or a group is known by. One of each may have the same text.
+pub type Name = input(Text) | group(Text)
+
 // A hash of a node and of all that's below it. Values have no addresses to compare, so this is how
 // a shared node is recognized without walking it again. A collision would give a wrong answer,
 // which is why the hash is a strong one.
@@ -74,6 +77,14 @@ pub fn Term.operands<Link: Owned + Copy>(self) -> List<Link> {
     :group(_, a) | :member(_, _, a) | :unary(_, a) => [a]
     :binary(_, a, b) | :given(a, b) => [a, b]
     :branch(test, a, b) => [test, a, b]
+  }
+}
+
+pub fn Term.name(self) -> Name? {
+  match self {
+    :input(input) | :member(input, _, _) => Name.input(input.name)
+    :group(group, _) => Name.group(group.name)
+    :constant(_) | :unary(_, _) | :binary(_, _, _) | :branch(_, _, _) | :given(_, _) => none
   }
 }
 

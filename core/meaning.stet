@@ -1,7 +1,7 @@
 // What a formula means, one world at a time. The claims compare the package's answers with these
 // definitions, which know nothing of steps or stages, and are never run.
 
-import ./graph { Node, is_part }
+import ./graph { Name, Node, is_part }
 import ./group { draws, score, widen }
 import ./input { batch_size }
 import ./operation { branch }
@@ -42,8 +42,8 @@ spec fn own_draw(part: Frozen<Node>, seed: Int, world: Int) -> F64 {
   draws(part.term.own_seed(seed), world / batch_size)[world % batch_size]
 }
 
-// True if the formula gives this name two different distributions.
-pub spec fn has_conflict(formula: Frozen<Node>, name: Text) -> Bool {
+// True if the formula gives this name to two different inputs, or to two different groups.
+pub spec fn has_conflict(formula: Frozen<Node>, name: Name) -> Bool {
   any a: Frozen<Node> {
     any b: Frozen<Node> {
       is_part(a, formula) and is_part(b, formula) and conflict(a, b, name)
@@ -51,12 +51,37 @@ pub spec fn has_conflict(formula: Frozen<Node>, name: Text) -> Bool {
   }
 }
 
-pub spec fn conflict(a: Frozen<Node>, b: Frozen<Node>, name: Text) -> Bool {
-  a.term is :input(one)
-    and b.term is :input(other)
-    and one.name == name
-    and other.name == name
-    and not identical(one.distribution, other.distribution)
+pub spec fn conflict(a: Frozen<Node>, b: Frozen<Node>, name: Name) -> Bool {
+  a.term.name() == name and b.term.name() == name and not are_made_alike(a, b)
+}
+
+pub spec fn are_made_alike(a: Frozen<Node>, b: Frozen<Node>) -> Bool {
+  match a.term {
+    :input(one) => b.term is :input(other) and identical(one.distribution, other.distribution)
+    :member(one, direction, place) => b.term is :member(other, way, other_place)
+      and identical(one.distribution, other.distribution)
+      and direction == way
+      and is_same_place(place, other_place)
+    :group(one, place) => b.term is :group(other, other_place)
+      and identical(one.correlation, other.correlation)
+      and is_same_place(place, other_place)
+    else => false
+  }
+}
+
+// Only a group's name counts here, so that what it holds isn't blamed for its own conflict.
+pub spec fn is_same_place(a: Frozen<Node>, b: Frozen<Node>) -> Bool {
+  identical(a, b)
+    or (a.term is :group(one, _) and b.term is :group(other, _) and one.name == other.name)
+}
+
+// True if the problem is a conflict, and the formula really has it.
+pub spec fn is_conflict_in(problem: Problem, formula: Frozen<Node>) -> Bool {
+  match problem {
+    :conflicting_inputs(name) => has_conflict(formula, :input(name))
+    :conflicting_groups(name) => has_conflict(formula, :group(name))
+    else => false
+  }
 }
 
 // True if this is the condition of a `given` anywhere in the formula.
@@ -105,16 +130,16 @@ pub spec fn excluded_count(formula: Frozen<Node>, seed: Int, count: Int) -> Int 
   range_list(0, count).count(world => not is_kept(formula, seed, world))
 }
 
-// True if no name has two distributions, and none of the first `count` worlds is undefined.
+// True if no name has a conflict, and none of the first `count` worlds is undefined.
 pub spec fn is_sound(formula: Frozen<Node>, seed: Int, count: Int) -> Bool {
-  (every name: Text { not has_conflict(formula, name) })
+  (every name: Name { not has_conflict(formula, name) })
     and every world in 0..count { not is_undefined(formula, seed, world) }
 }
 
 // True if the formula really has this problem, in its first `count` worlds.
 pub spec fn has_problem(formula: Frozen<Node>, seed: Int, count: Int, problem: Problem) -> Bool {
   match problem {
-    :conflicting_inputs(name) => has_conflict(formula, name)
+    :conflicting_inputs(_) | :conflicting_groups(_) => is_conflict_in(problem, formula)
     :undefined_in_world(world) => is_first_undefined(world, formula, seed, 0, count)
     :all_excluded(drawn) => drawn == count and excluded_count(formula, seed, count) == count
     :bad_input(_) | :bad_group(_) | :bad_question(_) => false

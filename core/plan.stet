@@ -1,9 +1,9 @@
 // Flattens a graph into steps, with one step for each distinct node.
 
 import ./graph {
-  Fingerprint, Node, Term, has_no_collision, height, is_operand, is_part, operand_is_part,
+  Fingerprint, Name, Node, Term, has_no_collision, height, is_operand, is_part, operand_is_part,
 }
-import ./meaning { conflict, has_conflict, is_condition }
+import ./meaning { conflict, has_conflict, is_condition, is_conflict_in }
 import ./problem { Problem }
 
 // A step refers to its operands by their positions in the plan.
@@ -20,7 +20,7 @@ pub type Plan {
   claim @nodes.size == @steps.size
   claim is_in_order(@steps) and not @steps.is_empty()
   claim every condition in @conditions { condition < @steps.size }
-  // No input is drawn twice.
+  // No input or group is drawn twice.
   claim has_distinct_names(@steps)
   // No condition is forgotten or made up.
   claim every step in @steps {
@@ -33,19 +33,25 @@ pub type Plan {
 pub fn Plan.new(root: Frozen<Node>) -> Plan fails Problem {
   claim if succeeds and has_no_collision(root) { is_flattening(result.steps, result.nodes, root) }
   claim if succeeds and has_no_collision(root) {
-    every name: Text { not has_conflict(root, name) }
+    every name: Name { not has_conflict(root, name) }
   }
 
   claim if fails problem {
-    problem is :conflicting_inputs(name) and if has_no_collision(root) { has_conflict(root, name) }
+    problem is :conflicting_inputs(_) | :conflicting_groups(_)
+      and if has_no_collision(root) { is_conflict_in(problem, root) }
   }
 
   (steps, nodes) = flatten(root)
-  if repeated_name(steps) is some(name) { fail :conflicting_inputs(name) }
+  if first_repeated_name(steps) is some(name) {
+    match name {
+      :input(text) => fail :conflicting_inputs(text)
+      :group(text) => fail :conflicting_groups(text)
+    }
+  }
 
   plan = Plan { steps, conditions: steps.filter_map(condition_of), nodes }
   prove if has_no_collision(root) {
-    every name: Text { not has_conflict(root, name) }
+    every name: Name { not has_conflict(root, name) }
   } by {
     has_no_conflict(plan, root)
   }
@@ -180,39 +186,42 @@ fn step_of(node: Frozen<Node>, positions: Map<Fingerprint, Size>) -> Step {
   }
 }
 
-// Equal inputs share a step, so a name that's repeated has two different distributions.
-fn repeated_name(steps: [Step]) -> Text? {
+// Equal nodes share a step, so a name that's repeated was given to two different ones. A group
+// comes before all that it holds, so the first such name is never one that differs only by its
+// group's conflict.
+fn first_repeated_name(steps: [Step]) -> Name? {
   claim if result is none { has_distinct_names(steps) }
   claim if result is some(name) {
     any j in 0..steps.size {
-      is_named(steps[j], name) and any i in 0..j { is_named(steps[i], name) }
+      has_distinct_names(steps[..j])
+        and steps[j].name() == name
+        and any i in 0..j { steps[i].name() == name }
     }
   }
 
-  var names = Set<Text>()
+  var names = Set<Name>()
   for at, step in steps {
+    invariant has_distinct_names(steps[..at])
     invariant every seen in steps[..at] {
-      if seen is :input(known) { names.has(known.name) }
+      if seen.name() is some(known) { names.has(known) }
     }
 
     invariant every name in names {
-      any i in 0..at { is_named(steps[i], name) }
+      any i in 0..at { steps[i].name() == name }
     }
 
-    :input(input) = step else continue
-    if names.has(input.name) { return input.name }
-    names.add(input.name)
+    name = step.name() else continue
+    if names.has(name) { return name }
+    names.add(name)
   }
 
   none
 }
 
-spec fn is_named(step: Step, name: Text) -> Bool { step is :input(input) and input.name == name }
-
 spec fn has_distinct_names(steps: [Step]) -> Bool {
   every i in 0..steps.size {
     every j in 0..i {
-      if steps[i] is :input(a) and steps[j] is :input(b) { a.name != b.name }
+      steps[i].name() is none or steps[i].name() != steps[j].name()
     }
   }
 }
@@ -254,7 +263,7 @@ pub proof fn has_the_conditions(plan: Plan, root: Frozen<Node>) {
 proof fn has_no_conflict(plan: Plan, root: Frozen<Node>) {
   require is_flattening(plan.steps, plan.nodes, root)
 
-  claim every name: Text { not has_conflict(root, name) }
+  claim every name: Name { not has_conflict(root, name) }
 
   prove every part: Frozen<Node> {
     if is_part(part, root) {

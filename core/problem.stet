@@ -3,6 +3,7 @@ pub type Problem =
   | bad_input(BadInput)
   | bad_group(BadGroup)
   | conflicting_inputs(Text)  // One formula has two different inputs with this name.
+  | conflicting_groups(Text)  // One formula has two different groups with this name.
   | bad_question(Text)        // This says what the question's arguments have to be.
   | undefined_in_world(Int)   // Worlds are numbered from 0.
   | all_excluded(Int)         // A sample drew this many worlds, and each violated a condition.
@@ -16,6 +17,7 @@ pub Problem is Shown {
       :bad_input(input) => "can't make the input \"{input.name}\": {input.reason}"
       :bad_group(group) => "can't make the group \"{group.name}\": {group.reason}"
       :conflicting_inputs(name) => "two different inputs are both named \"{name}\""
+      :conflicting_groups(name) => "two different groups are both named \"{name}\""
       :bad_question(reason) => reason
       :undefined_in_world(world) => "the formula has no value in world {world}, as after 0 / 0"
       :all_excluded(count) => "every world violated a condition, out of {count} drawn"

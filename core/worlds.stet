@@ -3,10 +3,12 @@
 // Worlds are drawn a batch at a time, and each step of the plan fills a column with its values in
 // that batch. An input or a group has one step, so everything that uses it reads the same column.
 
-import ./graph { Node, has_no_collision }
+import ./graph { Name, Node, has_no_collision }
 import ./group { draws, score, widen }
 import ./input { Column, batch_size }
-import ./meaning { has_conflict, is_first_undefined, is_kept, is_undefined, kept_values, value_in }
+import ./meaning {
+  has_conflict, is_conflict_in, is_first_undefined, is_kept, is_undefined, kept_values, value_in,
+}
 import ./operation { Binary, branch, truth }
 import ./plan { Plan, Step, has_the_conditions, is_flattening, reads_below, stands_for }
 import ./problem { Problem }
@@ -27,12 +29,12 @@ pub type Worlds {
 pub fn Worlds.new(formula: Frozen<Node>, seed: Int) -> Worlds fails Problem {
   claim if succeeds { identical(result.formula, formula) and result.seed == seed }
   claim if succeeds and has_no_collision(formula) {
-    every name: Text { not has_conflict(formula, name) }
+    every name: Name { not has_conflict(formula, name) }
   }
 
   claim if fails problem {
-    problem is :conflicting_inputs(name)
-      and if has_no_collision(formula) { has_conflict(formula, name) }
+    problem is :conflicting_inputs(_) | :conflicting_groups(_)
+      and if has_no_collision(formula) { is_conflict_in(problem, formula) }
   }
 
   plan = Plan.new(formula)
