@@ -1,4 +1,4 @@
-import uncertain { Decision, chance, exactly, uniform }
+import uncertain { Decision, chance, exactly, group, uniform }
 
 test "an easy question is settled in one stage" {
   yes = chance("x", 0.95).is_more_likely_than(0.5)
@@ -83,7 +83,16 @@ test "a question's numbers are checked" {
 // The risk is worked out for worlds that are independent. This tries it on the ones that are drawn.
 test "over many seeds, a tie gets an answer no more often than the risk" {
   x = uniform("x", 0, 1)
-  tie = each(chance("x", 0.25), x.is_above(0.875).given(x.is_above(0.5)))
+
+  // At a correlation of -0.5, one of two even chances comes with the other a third of the time.
+  g = group("g", 0.5)
+  (a, b) = (chance("a", 0.5, g.member()), chance("b", 0.5, g.member(:against)))
+  tie = each(
+    chance("x", 0.25),
+    x.is_above(0.875).given(x.is_above(0.5)),
+    chance("x", 0.25, group("locked", 1).member()),
+    a.and_also(chance("c", 0.75)).given(b),
+  )
   var answered = 0
   for seed in 0..2000 {
     if tie.is_more_likely_than(0.25, 0.2, 1000, seed).answer != :undecided { answered += 1 }

@@ -131,3 +131,13 @@ test "a member's impossible parameters are refused" {
   expect one_of("x", [2, F64.nan(), 1], member) fails :bad_input(_)
   expect chance("x", 1.1, member) fails :bad_input(_)
 }
+
+// A change to these would change the answers that users have already reported.
+test "a seed gives a member the worlds that it always has" {
+  member = group("steel", 0.5, inside: group("site", 0.2)).member(:against)
+  totals = [(uniform("x", 0, 1, member), "47.535131"), (normal("x", 0, 1, member), "-5.786253")]
+
+  for (input, total) in totals {
+    expect input.sample(100, 7).values.sum().to_fixed(6) == total
+  }
+}

@@ -1,16 +1,17 @@
 // Compares generated formulas with a plain model that works through one world at a time. They use
-// every kind of input and every operation, and are both sampled and asked as questions.
+// every kind of input, in groups and out, and every operation, and are both sampled and asked as
+// questions.
 
-import uncertain { Answer, Decision, Event, Quantity }
-import uncertain { chance, exactly, normal, one_of, roughly, triangular, uniform }
+import uncertain { Answer, Decision, Event, Group, Quantity }
+import uncertain { chance, exactly, group, normal, one_of, roughly, triangular, uniform }
 
 // This is two whole stages and part of a third.
 const world_count = 150
 
 // Generated formulas
 
-type Input = listed | listed_too | even | peaked | bell | rough
-type Chance = coin | rare
+type Input = listed | listed_too | even | peaked | bell | rough | member | nested_member
+type Chance = coin | rare | member_chance
 
 // How far back an operand is among the quantities, or the events, that have been built so far.
 type Back = Int where 0 <= it <= 2
@@ -56,12 +57,21 @@ fn Input.quantity(self) -> Quantity {
     :peaked => triangular(@name, 0, 1, 4)
     :bell => normal(@name, 1, 2)
     :rough => roughly(@name, 0.5, 5)
+    :member => normal(@name, 1, 2, site().member())
+    :nested_member => one_of(@name, [2, -1, 1, 0], steel().member(:against))
   }
 }
 
 fn Chance.event(self) -> Event {
-  chance(@name, if self == :coin { 0.5 } else { 0.1 })
+  match self {
+    :coin => chance(@name, 0.5)
+    :rare => chance(@name, 0.1)
+    :member_chance => chance(@name, 0.4, steel().member())
+  }
 }
+
+fn site() -> Group { group("site", 0.3) }
+fn steel() -> Group { group("steel", 0.8, inside: site()) }
 
 type Built { quantities: List<Quantity>, events: List<Event> }
 
