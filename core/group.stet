@@ -7,6 +7,7 @@
 
 import random
 import sha256 { Sha256 }
+import ./distribution { Bell, Distribution }
 import ./input { Column, batch_size }
 import ./problem { BadGroup, Problem }
 
@@ -46,7 +47,9 @@ pub fn draws(own_seed: u64, batch: Int) -> Column {
   claim terminates
 
   var values: Column = [0.0; batch_size], rng = random.stream(own_seed, batch)
-  for edit value in values { value = rng.normal() }
+
+  // A second use of `rng.normal` would change how it's inlined, and slow normal inputs down.
+  Distribution.normal(Bell { mean: 0, deviation: 1 }).fill(edit values, edit rng)
   values
 }
 

@@ -3,6 +3,7 @@
 // Worlds are drawn a batch at a time, and each step of the plan fills a column with its values in
 // that batch. An input or a group has one step, so everything that uses it reads the same column.
 
+import hint
 import ./graph { Name, Node, has_no_collision }
 import ./group { draws, score, widen }
 import ./input { Column, batch_size }
@@ -226,17 +227,21 @@ fn fill(edit values: [F64], step: Step, steps: [Step], earlier: [Column], seed: 
     :unary(operation, a) => {
       for world in 0..values.size { values[world] = operation.apply(earlier[a][world]) }
     }
-    :binary(operation, a, b) => {
-      for world in 0..values.size {
-        values[world] = operation.apply(earlier[a][world], earlier[b][world])
-      }
-    }
+    :binary(operation, a, b) => combine(edit values, operation, earlier[a], earlier[b])
     :branch(test, a, b) => {
       for world in 0..values.size {
         values[world] = branch(earlier[test][world], earlier[a][world], earlier[b][world])
       }
     }
   }
+}
+
+fn combine(edit values: [F64], operation: Binary, a: Column, b: Column) {
+  require values.size <= batch_size
+
+  // Inlined beside all the other steps' loops, this one is a few percent slower.
+  hint.no_inline()
+  for world in 0..values.size { values[world] = operation.apply(a[world], b[world]) }
 }
 
 // True if this value is what the step makes of its operands' values in that same world.
