@@ -1,13 +1,13 @@
 // Times the package on many worlds, and on large formulas.
 
-import uncertain { Quantity, chance, exactly, normal, triangular }
+import uncertain { Membership, Quantity, chance, exactly, group, normal, triangular }
 
 // The cost of a project whose tasks all share an hourly rate, and may each have to be redone.
-fn project(tasks: Int) -> Quantity {
+fn project(tasks: Int, member: Membership?) -> Quantity {
   rate = normal("rate", 80, 5)
   var total = exactly(0)
   for task in 0..tasks {
-    hours = triangular("hours {task}", 2, 4, 10)
+    hours = triangular("hours {task}", 2, 4, 10, member)
     total = total.plus(chance("redo {task}", 0.1).choose(hours.times(2.0), hours).times(rate))
   }
 
@@ -22,8 +22,10 @@ fn timed(label: Str, work: fn() -> Text fails uncertain.Problem) {
 
 fn main() {
   for (tasks, worlds) in [(1, 10_000_000), (100, 1_000_000), (100_000, 1000)] {
-    timed("{tasks.with_noun("task", "tasks")}, {worlds.with_commas()} worlds", () => {
-      project(tasks).sample(worlds).percentile(90).to_fixed(0)
+    label = "{tasks.with_noun("task", "tasks")}, {worlds.with_commas()} worlds"
+    timed(label, () => project(tasks, none).sample(worlds).percentile(90).to_fixed(0))
+    timed("{label}, with the hours in a group", () => {
+      project(tasks, group("hours", 0.3).member()).sample(worlds).percentile(90).to_fixed(0)
     })
   }
 
