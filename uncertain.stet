@@ -120,6 +120,7 @@ pub fn group(name: Str, correlation: F64, inside: Group? = none) -> Group fails 
   claim succeeds
     == (0.0 <= correlation <= 1.0
       and if inside is some(other) { not correlation < other.node.term.correlation() })
+  claim if succeeds { result.node.term.correlation() == correlation }
   claim if fails problem { problem is :bad_group(refused) and refused.name == name }
 
   outer = inside?.node else exactly(0).node

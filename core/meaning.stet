@@ -52,7 +52,14 @@ pub spec fn has_conflict(formula: Frozen<Node>, name: Name) -> Bool {
 }
 
 pub spec fn conflict(a: Frozen<Node>, b: Frozen<Node>, name: Name) -> Bool {
-  a.term.name() == name and b.term.name() == name and not are_made_alike(a, b)
+  is_named(a, name) and is_named(b, name) and not are_made_alike(a, b)
+}
+
+pub spec fn is_named(part: Frozen<Node>, name: Name) -> Bool {
+  match name {
+    :input(text) => part.term is :input(input) | :member(input, _, _) and input.name == text
+    :group(text) => part.term is :group(group, _) and group.name == text
+  }
 }
 
 pub spec fn are_made_alike(a: Frozen<Node>, b: Frozen<Node>) -> Bool {

@@ -3,7 +3,9 @@
 import ./graph {
   Fingerprint, Name, Node, Term, has_no_collision, height, is_operand, is_part, operand_is_part,
 }
-import ./meaning { conflict, has_conflict, is_condition, is_conflict_in }
+import ./meaning {
+  are_made_alike, conflict, has_conflict, is_condition, is_conflict_in, is_named, is_same_place,
+}
 import ./problem { Problem }
 
 // A step refers to its operands by their positions in the plan.
@@ -43,6 +45,10 @@ pub fn Plan.new(root: Frozen<Node>) -> Plan fails Problem {
 
   (steps, nodes) = flatten(root)
   if first_repeated_name(steps) is some(name) {
+    prove if has_no_collision(root) { has_conflict(root, name) } by {
+      first_repeat_is_conflict(steps, nodes, root, name)
+    }
+
     match name {
       :input(text) => fail :conflicting_inputs(text)
       :group(text) => fail :conflicting_groups(text)
@@ -191,13 +197,7 @@ fn step_of(node: Frozen<Node>, positions: Map<Fingerprint, Size>) -> Step {
 // group's conflict.
 fn first_repeated_name(steps: [Step]) -> Name? {
   claim if result is none { has_distinct_names(steps) }
-  claim if result is some(name) {
-    any j in 0..steps.size {
-      has_distinct_names(steps[..j])
-        and steps[j].name() == name
-        and any i in 0..j { steps[i].name() == name }
-    }
-  }
+  claim if result is some(name) { is_first_repeated(name, steps) }
 
   var names = Set<Name>()
   for at, step in steps {
@@ -216,6 +216,14 @@ fn first_repeated_name(steps: [Step]) -> Name? {
   }
 
   none
+}
+
+spec fn is_first_repeated(name: Name, steps: [Step]) -> Bool {
+  any j in 0..steps.size {
+    has_distinct_names(steps[..j])
+      and steps[j].name() == name
+      and any i in 0..j { steps[i].name() == name }
+  }
 }
 
 spec fn has_distinct_names(steps: [Step]) -> Bool {
@@ -258,6 +266,61 @@ pub proof fn has_the_conditions(plan: Plan, root: Frozen<Node>) {
   } by {
     has_every_part(plan, root, plan.nodes.size - 1, part)
   }
+}
+
+proof fn first_repeat_is_conflict(
+  steps: [Step],
+  nodes: [Frozen<Node>],
+  root: Frozen<Node>,
+  name: Name,
+) {
+  require is_flattening(steps, nodes, root), is_in_order(steps), is_first_repeated(name, steps)
+
+  claim has_conflict(root, name)
+
+  prove every j in 0..steps.size {
+    every i in 0..j {
+      if has_distinct_names(steps[..j]) and steps[i].name() == name and steps[j].name() == name {
+        has_conflict(root, name)
+      }
+    }
+  } by {
+    repeat_is_conflict(steps, nodes, root, name, i, j)
+  }
+}
+
+// Their groups come earlier, where one name means one node. So if these two were made alike, they'd
+// have the same fingerprint.
+proof fn repeat_is_conflict(
+  steps: [Step],
+  nodes: [Frozen<Node>],
+  root: Frozen<Node>,
+  name: Name,
+  i: Int,
+  j: Int,
+) {
+  require is_flattening(steps, nodes, root), is_in_order(steps), 0 <= i < j < steps.size
+  require has_distinct_names(steps[..j]), steps[i].name() == name, steps[j].name() == name
+
+  claim has_conflict(root, name)
+
+  prove stands_for(steps[i], nodes[i], nodes) and stands_for(steps[j], nodes[j], nodes)
+  prove is_named(nodes[i], name) and is_named(nodes[j], name)
+  prove reads_below(steps[i], j) and reads_below(steps[j], j)
+  prove every a in 0..j {
+    every b in 0..j {
+      if is_same_place(nodes[a], nodes[b]) { identical(nodes[a], nodes[b]) }
+    }
+  } by {
+    prove stands_for(steps[a], nodes[a], nodes) and stands_for(steps[b], nodes[b], nodes)
+  }
+
+  prove if are_made_alike(nodes[i], nodes[j]) { identical(nodes[i].term, nodes[j].term) } by {
+    cases steps[i]
+  }
+
+  prove nodes[i].fingerprint != nodes[j].fingerprint
+  prove conflict(nodes[i], nodes[j], name)
 }
 
 proof fn has_no_conflict(plan: Plan, root: Frozen<Node>) {

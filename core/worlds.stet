@@ -206,6 +206,35 @@ fn fill(edit values: [F64], step: Step, steps: [Step], earlier: [Column], seed: 
 
   claim every world in 0..values.size { follows(values[world], step, earlier, world) }
   claim if step is :input(input) { identical(values, input.draw(seed, batch)[..values.size]) }
+  claim if step is :group(inner, outer) {
+    every world in 0..values.size {
+      identical(
+        values[world],
+        widen(
+          earlier[outer][world],
+          draws(seed, batch)[world],
+          steps[outer].correlation(),
+          inner.correlation,
+        ),
+      )
+    }
+  }
+
+  claim if step is :member(input, direction, group) {
+    every world in 0..values.size {
+      identical(
+        values[world],
+        input.distribution.at_score(
+          score(
+            earlier[group][world],
+            draws(seed, batch)[world],
+            steps[group].correlation(),
+            direction,
+          )
+        ),
+      )
+    }
+  }
 
   match step {
     :constant(value) => values.fill(value)
@@ -238,6 +267,10 @@ fn fill(edit values: [F64], step: Step, steps: [Step], earlier: [Column], seed: 
 
 fn combine(edit values: [F64], operation: Binary, a: Column, b: Column) {
   require values.size <= batch_size
+
+  claim every world in 0..values.size {
+    identical(values[world], operation.apply(a[world], b[world]))
+  }
 
   // Inlined beside all the other steps' loops, this one is a few percent slower.
   hint.no_inline()
