@@ -4,7 +4,7 @@ import ./graph {
   Fingerprint, Name, Node, Term, has_no_collision, height, is_operand, is_part, operand_is_part,
 }
 import ./meaning {
-  are_made_alike, conflict, has_conflict, is_condition, is_conflict_in, is_named, is_same_place,
+  are_made_alike, conflict, has_conflict, is_condition, is_conflict_in, is_same_place,
 }
 import ./problem { Problem }
 
@@ -305,22 +305,13 @@ proof fn repeat_is_conflict(
   claim has_conflict(root, name)
 
   prove stands_for(steps[i], nodes[i], nodes) and stands_for(steps[j], nodes[j], nodes)
-  prove is_named(nodes[i], name) and is_named(nodes[j], name)
-  prove reads_below(steps[i], j) and reads_below(steps[j], j)
   prove every a in 0..j {
     every b in 0..j {
       if is_same_place(nodes[a], nodes[b]) { identical(nodes[a], nodes[b]) }
     }
-  } by {
-    prove stands_for(steps[a], nodes[a], nodes) and stands_for(steps[b], nodes[b], nodes)
   }
 
-  prove if are_made_alike(nodes[i], nodes[j]) { identical(nodes[i].term, nodes[j].term) } by {
-    cases steps[i]
-  }
-
-  prove nodes[i].fingerprint != nodes[j].fingerprint
-  prove conflict(nodes[i], nodes[j], name)
+  prove if are_made_alike(nodes[i], nodes[j]) { identical(nodes[i].term, nodes[j].term) }
 }
 
 proof fn has_no_conflict(plan: Plan, root: Frozen<Node>) {
