@@ -29,7 +29,7 @@ no (happened: 429, did not: 159, excluded: 2996)
 demo/main.stet plans a trip to the airport and draws a histogram. Build it with `stet build demo/main.stet -o tmp/demo`, and run tmp/demo.
 
 ## Inputs
-**An input is known by its name,** and takes one value in each world. Above, the kitchen and the pipes are always billed at the same rate. So give two names to two things that can turn out differently, as in `roughly("task {n}", 2, 8)` in a loop. If one formula gives a name two different distributions, a question about it fails.
+**An input is known by its name,** and takes one value in each world. Above, the kitchen and the pipes are always billed at the same rate. So give two names to two things that can turn out differently, as in `roughly("task {n}", 2, 8)` in a loop. If one formula gives a name two different distributions, a question about it fails. Inputs are independent, unless you put them in a [group](#groups).
 
 | Call | What it is |
 |-|-|
@@ -69,6 +69,60 @@ Convert before you divide: `F64(percent / 100)` is a float, so it compiles, but 
 
 A world that violates a condition anywhere in a formula is excluded and counted, even if that condition is in a branch that the world doesn't take. To apply one to just its own branch, write `.given(rain.negated().or_else(condition))`, which makes rain less likely among the kept worlds.
 
+## Groups
+Independent overruns cancel out, but in a real project they come together. To say so, put the inputs in a group. **Each one keeps exactly the distribution that you gave it.**
+
+```stet
+import local/uncertain { exactly, group, roughly, triangular }
+
+fn main() {
+  site = group("site", 0.3)
+  concrete = group("concrete", 0.8, inside: site)
+
+  var cost = exactly(0)
+  for n in 1..=20 {
+    crew = if n <= 5 { concrete } else { site }
+    cost = cost.plus(triangular("task {n}", 80, 100, 160, crew.member()))
+  }
+
+  // The bonus tends to be small when the tasks run over.
+  cost = cost.minus(roughly("bonus", 20, 80, site.member(:against)))
+
+  samples = cost.sample()
+  Console.print("median {samples.percentile(50).round()}, 90th {samples.percentile(90).round()}")
+  Console.print("{cost.is_at_most(2450.0).is_more_likely_than(0.9)}")
+}
+```
+```text
+median 2213, 90th 2504
+no (happened: 427, did not: 85, excluded: 0)
+```
+
+Without the groups the median is much the same, but the 90th percentile is 2323, and the answer is yes.
+
+| Call | What it is |
+|-|-|
+| `group(name, correlation)` | A `Group` whose members have this correlation, from 0 to 1 |
+| `group(name, correlation, inside: other)` | The same, inside another group, whose correlation can't be higher. They nest to any depth |
+| `site.member()` | A `Membership`, which any input takes as its last argument, and then moves with the group. A formula or an exact value can't take one |
+| `site.member(:against)` | The same, for an input that moves against the group |
+
+**Two inputs have the correlation of the innermost group that holds both,** directly or not, or its negative if exactly one of them moves against its group. Above, two concrete tasks have 0.8, any other two tasks have 0.3, and a task and the bonus have -0.3. Inputs that no group holds together are independent. A condition on one member shifts the others, as the kept worlds dictate.
+
+**A group is known by its name,** which is separate from inputs' names, so making it twice in the same way gives the same group. A question fails if its formula gives a group's name two correlations or two places in the nesting. An input's group and direction are part of what it is, so a question also fails if one input's name is in two groups, in both directions, or both in a group and in none.
+
+### What the correlation means
+Members move together as bell curves do, which is called a Gaussian copula. In each world a member has a *score* on the standard bell curve, and takes the value at that same percentile of its own distribution. A high score means a high value, so a list goes by size, whatever order you wrote it in, and a chance happens at the highest scores. At 0, members are independent. At 1, they're all at the same percentile, and those that move against the group are at the opposite one.
+
+**The correlation is that of the scores.** For `normal` inputs, it's that of the values too. Other inputs' values have a weaker one: only a little for even shapes, but a lot for long tails and rare chances. So a correlation that you measured on such values is too low to use as a group's. In a group at 0.5:
+
+| Two members that are each | Their values' correlation |
+|-|-|
+| `normal` | 0.5 |
+| `uniform` | 0.48 |
+| `roughly` 1 to 10 | 0.44 |
+| a `chance` of 0.1 | 0.25. Both happen in 3.24% of the worlds, where independent ones would in 1% |
+
 ## Questions
 `quantity.sample(worlds: 10_000, seed: 0)` returns `Samples`:
 
@@ -92,26 +146,32 @@ A call fails with a `Problem`, which prints as a sentence.
 | Case | When |
 |-|-|
 | `:bad_input` | An input's parameters are impossible, or aren't finite. |
+| `:bad_group` | A group's correlation isn't a number from 0 to 1, or is below that of the group around it. |
 | `:bad_question` | A number in a question is out of range. |
-| `:conflicting_inputs` | One name has two distributions. |
+| `:conflicting_inputs` | One input's name has two distributions, groups or directions, or is both in a group and in none. |
+| `:conflicting_groups` | One group's name has two correlations, or two places in the nesting. |
 | `:undefined_in_world` | In a world that wasn't excluded, the formula or a condition has no value, as after 0 / 0. Guard a value with `choose` or `given`, and a condition with `or_else` or another `given`. Infinity counts as a value. Only drawn worlds are looked at, so a decision that's settled early can miss a rare one. |
 | `:all_excluded` | A sample kept no worlds. |
 
 ## Speed and memory
 On one core, bench/main.stet samples the cost of a 100-task project in a million worlds in about a second. A question takes about 700 bytes for each distinct part of its formula.
 
+A member takes longer to draw than an input in no group, so that project takes about five seconds with its hours in a group. Members and nesting have no limit, and time and memory grow in step with them: the total of 100,000 members is sampled in 1,000 worlds in about four seconds.
+
 **Worlds and bins have no limit, so bound any such number that comes from outside** before you pass it on. A sample takes 8 bytes for each world that it keeps, and a histogram takes 24 bytes for each bin. A decision keeps only its counts, so a large budget costs time and not memory.
 
 ## What's proved, and what's only tested
-core/meaning.stet says what a formula means, one world at a time: each input has one value there, and a world is kept unless it violates a condition somewhere in the formula. These are proved against that definition. **They assume that two different parts of a formula never have the same fingerprint,** which is a SHA-256 hash.
+core/meaning.stet says what a formula means, one world at a time: each input has one value there, which for a member depends only on itself and the groups that hold it, and a world is kept unless it violates a condition somewhere in the formula. These are proved against that definition. **They assume that two different parts of a formula never have the same fingerprint,** which is a SHA-256 hash.
 - A sample's values are exactly the formula's values in the kept worlds, and `excluded` is the number of the others.
 - A decision's three counts are those of the first `drawn()` worlds. None is skipped, used twice or put in the wrong count, and no earlier stage would have settled the question.
-- An input has the same value in a world whichever formula or question asks, given the same seed.
+- An input has the same value in a world whichever formula or question asks, given the same seed. For a member, that's so whatever other members exist.
 - For any quantity `x`, every value of `x.minus(x)` is zero. If `x` can be sampled and its values are finite, then `x.minus(x)` can be sampled too.
 - Every value of `x.given(x.is_above(limit))` is above the limit.
-- A question fails only if one of its numbers is out of range, one name has two distributions, a sample keeps no worlds, or a kept world is undefined, and then it names the first such world. It never gives an answer in spite of those, though a decision doesn't look past the stage that settles it.
+- A question fails only if one of its numbers is out of range, one name is given to two different inputs or two different groups, a sample keeps no worlds, or a kept world is undefined, and then it names the first such world. It never gives an answer in spite of those, though a decision doesn't look past the stage that settles it.
+- A conflict names an input or a group that really has one, and says which of the two it is. An input or a group isn't blamed just because the group that holds it has a conflict.
 
 These are proved with no such assumption:
+- Making a group fails exactly when its correlation isn't from 0 to 1, or is below that of the group around it, and the failure has the group's name.
 - A sample's values are in order, none is undefined, and its kept and excluded worlds add up to the number that you asked for.
 - A percentile is the lowest of the sample's values that at least that percent of them don't exceed. The share is worked out in floats.
 - A histogram's bins have no gap or overlap, and each count, including `below` and `above`, is the number of values that belong there. They run between the ends that you gave, or else from the lowest finite value to the highest. There are as many as you asked for, if those ends differ.
@@ -120,8 +180,10 @@ These are proved with no such assumption:
 - No call panics or runs forever, unless memory runs out or your own `Operand` does so. For the walk over a formula, that only rules out a loop that takes no memory. That it makes just one step for each distinct part rests on the assumption above.
 
 These are only tested:
-- **What each operation does.** The definition shares the code for `plus`, `is_below`, `and_also` and the rest, and takes the formula as those calls built it. Generated formulas, with every kind of input and every operation, are sampled and asked as questions, and compared with a plain model.
-- **The draws.** The definition shares these too, so it's only tested that inputs follow their distributions, are independent of each other and from world to world, and keep their values from one version to the next (a new Stet may change the last digits of `normal` and `roughly`). So is which parameters are refused.
+- **What each operation does.** The definition shares the code for `plus`, `is_below`, `and_also` and the rest, and takes the formula as those calls built it. Generated formulas, with every kind of input, some members and every operation, are sampled and asked as questions, and compared with a plain model.
+- **The draws.** The definition shares these too, so it's only tested that inputs follow their distributions, are independent from world to world and of those that no group holds them with, and keep their values from one version to the next (a new Stet may change the last digits of `normal`, `roughly` and members). So is which parameters are refused.
+- **How members move.** The definition shares the code for scores and for the value at a score, and takes each input's group and direction as the calls recorded them. So it's only tested that a member keeps its distribution, and that two inputs have the correlation of the innermost group that holds both. The first is tried for every kind of input, out to the tails, and the second in generated nestings, against a plain model.
+- That a formula with no groups gets the answers that it did before there were groups, which is tried on a few recorded ones. Its speed was compared by hand.
 - **The risk of a wrong answer.** It rests on a known theorem (see core/evidence.stet). For some thresholds and risks, the tests work it out exactly over the default budget of 100,000 worlds, judged every 64, and over 400 worlds judged one by one. Up to 100 billion worlds, they check answers against known bounds on the evidence.
 - That an integer operand doesn't compile. The types see to that, and test/operands.sh tries it on every operation.
 - That everything about a part goes into its fingerprint.

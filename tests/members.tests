@@ -88,6 +88,23 @@ test "chances in a group are as likely as before, and come together more often" 
   expect has_share(chance("a", 0.1).and_also(chance("b", 0.1)), 0.01)
 }
 
+fn mean(quantity: Quantity) -> F64 { quantity.sample(million).values.sum() / F64(million) }
+
+// The two have the same distribution.
+fn has_correlation(a: Quantity, b: Quantity, expected: F64) -> Bool {
+  square = mean(a).powi(2)
+  ((mean(a.times(b)) - square) / (mean(a.times(a)) - square) - expected).abs() < 0.01
+}
+
+test "values that aren't on a bell curve have the correlations that README.md gives" {
+  member = group("g", 0.5).member()
+  expect has_correlation(uniform("a", -1, 1, member), uniform("b", -1, 1, member), 0.48)
+  expect has_correlation(roughly("a", 1, 10, member), roughly("b", 1, 10, member), 0.44)
+
+  (a, b) = (chance("a", 0.1, member), chance("b", 0.1, member))
+  expect has_correlation(a.choose(1.0, 0.0), b.choose(1.0, 0.0), 0.25)
+}
+
 test "what's certain stays so in a group" {
   member = group("g", 0.5).member(each(Direction.all))
   expect always_happens(chance("x", 0, member).negated(), million)
