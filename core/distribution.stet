@@ -1,6 +1,5 @@
 // The ways in which an input can be uncertain, and how to draw a value from each.
 
-import hint
 import random { Rng }
 import ./operation { truth }
 
@@ -49,8 +48,6 @@ pub fn Distribution.definition(self) -> (Text, List<F64>) {
 pub fn Distribution.fill(self, edit values: [F64], edit rng: Rng) {
   proved require @flaw() is none
 
-  // Inlined where the size is known, these loops are unrolled and not vectorized, which is slower.
-  hint.no_inline()
   match self {
     :uniform(range) => for edit value in values { value = range.at(rng.float()) }
     :triangular(triangle) => for edit value in values { value = triangle.quantile(rng.float()) }

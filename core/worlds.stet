@@ -3,7 +3,6 @@
 // Worlds are drawn a batch at a time, and each step of the plan fills a column with its values in
 // that batch. An input or a group has one step, so everything that uses it reads the same column.
 
-import hint
 import ./graph { Name, Node, has_no_collision }
 import ./group { draws, score, widen }
 import ./input { Column, batch_size }
@@ -265,6 +264,7 @@ fn fill(edit values: [F64], step: Step, steps: [Step], earlier: [Column], seed: 
   }
 }
 
+// Written out in `fill`, this loop makes every formula several percent slower.
 fn combine(edit values: [F64], operation: Binary, a: Column, b: Column) {
   require values.size <= batch_size
 
@@ -272,8 +272,6 @@ fn combine(edit values: [F64], operation: Binary, a: Column, b: Column) {
     identical(values[world], operation.apply(a[world], b[world]))
   }
 
-  // Inlined beside all the other steps' loops, this one is a few percent slower.
-  hint.no_inline()
   for world in 0..values.size { values[world] = operation.apply(a[world], b[world]) }
 }
 
