@@ -1,5 +1,8 @@
 # Notes
 
+## Open questions
+- **When should a sample by kept worlds give up?** The ticket gives it no limit, but a condition that's never met would then run forever, against rule 8, and drawing can't tell such a condition from a very rare one. So it fails as `:too_rare` once 100 million worlds in a row are excluded, and the caller can change that number, its `patience`. Is that the right default? A higher one lets rarer conditions through, and takes longer to report an impossible one.
+
 ## Rules that must always hold
 1. An input takes one value in each world, however often I use it. So any finite value minus itself is exactly zero.
 2. A world that violates a condition never affects my answer, and every world that's drawn is counted, as kept or as excluded.
@@ -14,6 +17,8 @@
 11. A formula with no groups gets exactly the answers that it got before there were groups, for every seed, and as fast.
 12. Given the seed, an input's value in a world is the same whichever formula asks, whatever other members exist, and in whatever order they were made.
 13. Members and nesting have no limit, and time and memory grow only in step with the number of members and groups.
+14. A sample that I ask for by its kept worlds has exactly as many as I asked for.
+15. It's exactly the sample that I'd get, with the same seed, by asking for its kept and excluded worlds added together.
 
 ## Other rules
 - A condition holds for the whole formula, even from a branch that a world doesn't take. So `rain.choose(delay.given(rain), 0.0)` excludes every dry world, and `choose` can't guard a condition that's undefined.
@@ -21,7 +26,10 @@
 - A kept world in which the formula has no value, such as 0 / 0, fails the question, but only if it's drawn. A decision draws no extra worlds to look for one.
 - Worlds and bins have no limit. It's for the caller to bound a number that comes from outside.
 - A `Decision` that's made or edited by hand is checked at run time. It panics if a count is negative, or if they add up to more than an Int holds.
-- Excluded worlds count toward a sample's size and a decision's budget, so a condition that's never met can't make a question run forever.
+- Excluded worlds count toward the size of a sample by worlds, the patience of a sample by kept worlds, and a decision's budget, so a condition that's never met can't make a question run forever.
+- A sample by kept worlds stops at the world that brings them up to the number. Later worlds aren't counted, and an undefined one among them fails nothing. Its memory grows with the kept worlds, and not with the excluded ones.
+- A number of kept worlds or a patience below 1 is a bad question, even if the formula also has a conflict.
+- Each kept world starts the patience afresh, so it doesn't limit the worlds in all. A sample that gives up returns no values, and fails as `:too_rare` whether or not it had kept any. It would also give up if it had drawn as many worlds as an Int holds.
 - "More likely than" is strict. A threshold of 1 gets a no without drawing any worlds. A threshold of 0 gets a yes once the event has happened, and never gets a no.
 - For any threshold below 1, a decision that keeps no worlds, as with a budget of 0, is undecided.
 - A comparison with an undefined value is undefined, and not false. But a false side settles `and_also`, a true side settles `or_else`, and a violated condition excludes a world, whatever else is undefined there.
