@@ -25,6 +25,7 @@ import ./core/samples
 pub type Problem = problem.Problem
 pub type BadInput = problem.BadInput
 pub type BadGroup = problem.BadGroup
+pub type TooRare = problem.TooRare
 pub type Direction = groups.Direction
 pub type Samples = samples.Samples
 pub type Histogram = histogram.Histogram
@@ -222,6 +223,17 @@ pub fn Quantity.sample(self, worlds: Int = 10_000, seed: Int = 0) -> Samples fai
   }
 
   samples.draw(@node, worlds, seed)
+}
+
+// Draws worlds until this many meet every condition, and returns the quantity's values in those.
+// The conditions may be impossible, so it gives up once `patience` worlds in a row are excluded.
+pub fn Quantity.sample_until(
+  self,
+  kept: Int = 10_000,
+  seed: Int = 0,
+  patience: Int = 100_000_000,
+) -> Samples fails Problem {
+  samples.draw_until(@node, kept, seed, patience)
 }
 
 // Asks whether this event's probability is above the threshold, among the worlds that meet every

@@ -7,9 +7,11 @@ pub type Problem =
   | bad_question(Text)        // This says what the question's arguments have to be.
   | undefined_in_world(Int)   // Worlds are numbered from 0.
   | all_excluded(Int)         // A sample drew this many worlds, and each violated a condition.
+  | too_rare(TooRare)         // A sample gave up before it had kept enough worlds.
 
 pub data BadInput { name: Text, reason: Text }
 pub data BadGroup { name: Text, reason: Text }
+pub data TooRare { kept: Int, drawn: Int, patience: Int }
 
 pub Problem is Shown {
   fn text(self) -> Text {
@@ -21,6 +23,8 @@ pub Problem is Shown {
       :bad_question(reason) => reason
       :undefined_in_world(world) => "the formula has no value in world {world}, as after 0 / 0"
       :all_excluded(count) => "every world violated a condition, out of {count} drawn"
+      :too_rare(rare) => "gave up with {rare.kept} of {rare.drawn} worlds kept: the conditions are "
+        + "impossible, or too rare for a patience of {rare.patience} excluded worlds in a row"
     }
   }
 }

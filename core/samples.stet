@@ -7,7 +7,7 @@ import ./input { batch_size }
 import ./meaning {
   excluded_count, has_problem, is_sound, kept_or_excluded, kept_values, kept_values_join,
 }
-import ./problem { Problem }
+import ./problem { Problem, TooRare }
 import ./worlds { Worlds }
 
 pub type Samples {
@@ -47,6 +47,37 @@ pub fn draw(formula: Frozen<Node>, count: Int, seed: Int) -> Samples fails Probl
 
   sort(edit values)
   Samples { values, excluded: count - values.size }
+}
+
+pub fn draw_until(formula: Frozen<Node>, kept: Int, seed: Int, patience: Int) -> Samples
+    fails Problem {
+  if kept < 1 {
+    fail :bad_question("the number of kept worlds must be at least 1")
+  }
+
+  if patience < 1 {
+    fail :bad_question("a sample's patience must be at least 1 world")
+  }
+
+  var source = Worlds.new(formula, seed), values = List<F64>()
+  var drawn = 0, excluded_in_a_row = 0
+  while values.size < kept {
+    if excluded_in_a_row == patience or drawn == Int.max_value() {
+      fail :too_rare(TooRare { kept: values.size, drawn, patience })
+    }
+
+    if source.draw_one(drawn) is some(value) {
+      values.push(value)
+      excluded_in_a_row = 0
+    } else {
+      excluded_in_a_row += 1
+    }
+
+    drawn += 1
+  }
+
+  sort(edit values)
+  Samples { values, excluded: drawn - kept }
 }
 
 // True if these are exactly the formula's first `count` worlds, and nothing is wrong with them.

@@ -89,18 +89,33 @@ pub fn Worlds.draw(edit self, batch: Int, count: BatchCount) -> List<F64> fails 
     }
 
     prove if has_no_collision(@formula) { @agrees(world, start + world) }
-    conditions = @all_conditions(world)
-    if conditions == 0.0 { continue }
-
-    value = @columns[@columns.size - 1][world]
-    if conditions.is_nan() or value.is_nan() {
-      fail :undefined_in_world(batch * batch_size + world)
-    }
-
-    values.push(value)
+    if @value_if_kept(batch * batch_size, world) is some(value) { values.push(value) }
   }
 
   values
+}
+
+// Draws one world, and returns the formula's value there if it's kept. Worlds have to be asked for
+// in order, since the first of a batch works out the rest.
+pub fn Worlds.draw_one(edit self, world: Int) -> F64? fails Problem {
+  require world >= 0
+
+  in_batch = world % batch_size
+  if in_batch == 0 { @evaluate(world / batch_size, batch_size) }
+  @value_if_kept(world - in_batch, in_batch)
+}
+
+// Looks at one world of the latest batch, which begins with the world `start`.
+fn Worlds.value_if_kept(self, start: Int, in_batch: Size) -> F64? fails Problem {
+  require in_batch < batch_size, start <= Int.max_value() - in_batch
+
+  conditions = @all_conditions(in_batch)
+  if conditions == 0.0 { return none }
+
+  value = @columns[@columns.size - 1][in_batch]
+  if conditions.is_nan() or value.is_nan() { fail :undefined_in_world(start + in_batch) }
+
+  value
 }
 
 // These three describe the latest batch.
