@@ -2,7 +2,7 @@
 // every kind of input, in groups and out, and every operation, and are both sampled and asked as
 // questions.
 
-import uncertain { Answer, Decision, Event, Group, Quantity }
+import uncertain { Answer, Decision, Event, Group, Quantity, TooRare }
 import uncertain { chance, exactly, group, normal, one_of, roughly, triangular, uniform }
 
 // This is two whole stages and part of a third.
@@ -300,6 +300,45 @@ fn check_sample(quantity: Quantity, outcomes: [Outcome], seed: Int) {
     samples = quantity.sample(world_count, seed)
     expect samples.values == kept.map(one => one.value).sorted()
     expect samples.excluded == outcomes.count(one => one.allowed == no)
+  }
+
+  for (wanted, patience) in [(1, 1), (5, 70), (65, 6), (max(kept.size, 1), world_count)] {
+    check_sample_until(quantity, outcomes, wanted, patience, seed)
+  }
+}
+
+// This checks nothing if the sample would go on past the model's worlds.
+fn check_sample_until(
+  quantity: Quantity,
+  outcomes: [Outcome],
+  kept: Int,
+  patience: Int,
+  seed: Int,
+) {
+  var values = List<F64>(), last_kept = -1
+  for at, one in outcomes {
+    if one.allowed == no {
+      if at - last_kept < patience { continue }
+
+      expect quantity.sample_until(kept, seed, patience) fails :too_rare(rare)
+        and rare == TooRare { kept: values.size, drawn: at + 1, patience }
+      return
+    }
+
+    if one.allowed == unknown or one.value.is_nan() {
+      expect quantity.sample_until(kept, seed, patience) fails :undefined_in_world(world)
+        and world == at
+      return
+    }
+
+    values.push(one.value)
+    last_kept = at
+    if values.size == kept {
+      samples = quantity.sample_until(kept, seed, patience)
+      expect samples.values == values.sorted()
+      expect samples.excluded == outcomes[..at].count(earlier => earlier.allowed == no)
+      return
+    }
   }
 }
 
