@@ -29,6 +29,10 @@ fn main() {
     })
   }
 
+  timed("1 task, until 1,000,000 worlds are kept at 1 in 100", () => {
+    project(1, none).given(chance("flood", 0.01)).sample_until(1_000_000).percentile(90).to_fixed(0)
+  })
+
   timed("a tie, 100,000,000 worlds", () => {
     "{chance("coin", 0.5).is_more_likely_than(0.5, budget: 100_000_000)}"
   })
