@@ -233,6 +233,26 @@ pub fn Quantity.sample_until(
   seed: Int = 0,
   patience: Int = 100_000_000,
 ) -> Samples fails Problem {
+  claim if succeeds {
+    result.values.size == kept and 0 <= result.excluded <= Int.max_value() - kept
+  }
+
+  // It's the seed's first worlds, and it couldn't have stopped any sooner.
+  claim if succeeds and has_no_collision(@node) {
+    samples.is_drawn_from(result, @node, seed, kept + result.excluded)
+      and samples.goes_on_until(kept + result.excluded, @node, kept, seed, patience)
+  }
+
+  // No condition, however rare, keeps it drawing for longer than this.
+  claim if succeeds { kept + result.excluded <= kept * patience }
+  claim if fails :too_rare(rare) { rare.kept < kept and rare.drawn <= kept * patience }
+
+  // It only fails for a good reason.
+  claim (fails :bad_question(_)) == (kept < 1 or patience < 1)
+  claim if fails problem and kept >= 1 and patience >= 1 and has_no_collision(@node) {
+    samples.is_stopped_by(problem, @node, kept, seed, patience)
+  }
+
   samples.draw_until(@node, kept, seed, patience)
 }
 

@@ -5,7 +5,8 @@ import ./graph { Node, has_no_collision }
 import ./histogram { Histogram, between, is_ascending, spanning }
 import ./input { batch_size }
 import ./meaning {
-  excluded_count, has_problem, is_sound, kept_or_excluded, kept_values, kept_values_join,
+  excluded_count, has_problem, is_conflict_in, is_kept, is_sound, kept_or_excluded, kept_values,
+  kept_values_join,
 }
 import ./problem { Problem, TooRare }
 import ./worlds { Worlds }
@@ -51,6 +52,22 @@ pub fn draw(formula: Frozen<Node>, count: Int, seed: Int) -> Samples fails Probl
 
 pub fn draw_until(formula: Frozen<Node>, kept: Int, seed: Int, patience: Int) -> Samples
     fails Problem {
+  claim if succeeds {
+    result.values.size == kept and 0 <= result.excluded <= Int.max_value() - kept
+  }
+
+  claim if succeeds { kept + result.excluded <= kept * patience }
+  claim if fails :too_rare(rare) { rare.kept < kept and rare.drawn <= kept * patience }
+  claim (fails :bad_question(_)) == (kept < 1 or patience < 1)
+  claim if succeeds and has_no_collision(formula) {
+    is_drawn_from(result, formula, seed, kept + result.excluded)
+      and goes_on_until(kept + result.excluded, formula, kept, seed, patience)
+  }
+
+  claim if fails problem and kept >= 1 and patience >= 1 and has_no_collision(formula) {
+    is_stopped_by(problem, formula, kept, seed, patience)
+  }
+
   if kept < 1 {
     fail :bad_question("the number of kept worlds must be at least 1")
   }
@@ -62,10 +79,31 @@ pub fn draw_until(formula: Frozen<Node>, kept: Int, seed: Int, patience: Int) ->
   var source = Worlds.new(formula, seed), values = List<F64>()
   var drawn = 0, excluded_in_a_row = 0
   while values.size < kept {
+    invariant values.size <= kept and values.size <= drawn and 0 <= excluded_in_a_row <= patience
+    invariant excluded_in_a_row <= drawn <= values.size * patience + excluded_in_a_row
+    invariant if values.size == kept { excluded_in_a_row == 0 }
+    invariant values.all(value => not value.is_nan())
+    invariant identical(source.formula, formula) and source.seed == seed
+    invariant drawn % batch_size == 0 or source.holds(drawn / batch_size)
+    invariant if has_no_collision(formula) {
+      identical(values, kept_values(formula, seed, 0, drawn)) and is_sound(formula, seed, drawn)
+    }
+
+    invariant if has_no_collision(formula) {
+      ends_in_exclusions(drawn, excluded_in_a_row, formula, seed)
+        and (excluded_in_a_row == drawn or is_kept(formula, seed, drawn - excluded_in_a_row - 1))
+    }
+
+    invariant if has_no_collision(formula) { goes_on_until(drawn, formula, kept, seed, patience) }
+    decreases Int.max_value() - drawn
+
     if excluded_in_a_row == patience or drawn == Int.max_value() {
       fail :too_rare(TooRare { kept: values.size, drawn, patience })
     }
 
+    prove if has_no_collision(formula) { goes_on_after(drawn, formula, kept, seed, patience) }
+    prove if has_no_collision(formula) { goes_on_until(drawn + 1, formula, kept, seed, patience) }
+    proof kept_values_join(formula, seed, drawn, drawn + 1)
     if source.draw_one(drawn) is some(value) {
       values.push(value)
       excluded_in_a_row = 0
@@ -76,6 +114,7 @@ pub fn draw_until(formula: Frozen<Node>, kept: Int, seed: Int, patience: Int) ->
     drawn += 1
   }
 
+  proof kept_or_excluded(formula, seed, drawn)
   sort(edit values)
   Samples { values, excluded: drawn - kept }
 }
@@ -85,6 +124,53 @@ pub spec fn is_drawn_from(samples: Samples, formula: Frozen<Node>, seed: Int, co
   is_permutation(samples.values, kept_values(formula, seed, 0, count))
     and samples.excluded == excluded_count(formula, seed, count)
     and is_sound(formula, seed, count)
+}
+
+// True if a sample by kept worlds has no reason to stop before it has drawn this many.
+pub spec fn goes_on_until(
+  count: Int,
+  formula: Frozen<Node>,
+  kept: Int,
+  seed: Int,
+  patience: Int,
+) -> Bool {
+  every drawn in 0..count { goes_on_after(drawn, formula, kept, seed, patience) }
+}
+
+spec fn goes_on_after(
+  drawn: Int,
+  formula: Frozen<Node>,
+  kept: Int,
+  seed: Int,
+  patience: Int,
+) -> Bool {
+  kept_values(formula, seed, 0, drawn).size < kept
+    and not ends_in_exclusions(drawn, patience, formula, seed)
+}
+
+// True if the first `drawn` worlds end with this many in a row that violate a condition.
+spec fn ends_in_exclusions(drawn: Int, count: Int, formula: Frozen<Node>, seed: Int) -> Bool {
+  count <= drawn and every world in drawn - count..drawn { not is_kept(formula, seed, world) }
+}
+
+// True if the problem is a conflict, or the first thing that stops a sample by kept worlds.
+pub spec fn is_stopped_by(
+  problem: Problem,
+  formula: Frozen<Node>,
+  kept: Int,
+  seed: Int,
+  patience: Int,
+) -> Bool {
+  match problem {
+    :undefined_in_world(world) => has_problem(formula, seed, world + 1, problem)
+      and goes_on_until(world + 1, formula, kept, seed, patience)
+    :too_rare(rare) => rare.patience == patience
+      and rare.kept == kept_values(formula, seed, 0, rare.drawn).size
+      and (ends_in_exclusions(rare.drawn, patience, formula, seed) or rare.drawn == Int.max_value())
+      and is_sound(formula, seed, rare.drawn)
+      and goes_on_until(rare.drawn, formula, kept, seed, patience)
+    else => is_conflict_in(problem, formula)
+  }
 }
 
 fn sort(edit values: [F64]) {

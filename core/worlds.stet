@@ -99,9 +99,26 @@ pub fn Worlds.draw(edit self, batch: Int, count: BatchCount) -> List<F64> fails 
 // in order, since the first of a batch works out the rest.
 pub fn Worlds.draw_one(edit self, world: Int) -> F64? fails Problem {
   require world >= 0
+  proved require world % batch_size == 0 or @holds(world / batch_size)
+
+  claim identical(@formula, old @formula) and @seed == old @seed and @holds(world / batch_size)
+  claim if succeeds and result is some(value) { not value.is_nan() }
+  claim if fails problem { problem == :undefined_in_world(world) }
+  claim if has_no_collision(@formula) { fails == is_undefined(@formula, @seed, world) }
+  claim if succeeds and has_no_collision(@formula) {
+    match result {
+      none => not is_kept(@formula, @seed, world)
+      some(value) =>
+        is_kept(@formula, @seed, world) and identical(value, value_in(@formula, @seed, world))
+    }
+  }
 
   in_batch = world % batch_size
   if in_batch == 0 { @evaluate(world / batch_size, batch_size) }
+  prove if has_no_collision(@formula) { @agrees(in_batch, world) } by {
+    columns_agree(self, in_batch, world)
+  }
+
   @value_if_kept(world - in_batch, in_batch)
 }
 
@@ -116,6 +133,17 @@ fn Worlds.value_if_kept(self, start: Int, in_batch: Size) -> F64? fails Problem 
   if conditions.is_nan() or value.is_nan() { fail :undefined_in_world(start + in_batch) }
 
   value
+}
+
+// True if the columns have each step's value in every world of this batch.
+pub spec fn Worlds.holds(self, batch: Int) -> Bool {
+  if has_no_collision(@formula) {
+    every at, node in @plan.nodes {
+      every world in 0..batch_size {
+        identical(@columns[at][world], value_in(node, @seed, batch * batch_size + world))
+      }
+    }
+  }
 }
 
 // These three describe the latest batch.
