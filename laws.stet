@@ -74,6 +74,15 @@ pub proof fn minus_itself_has_a_value(x: Quantity, worlds: Int, seed: Int) {
   }
 }
 
+// A sample by kept worlds is exactly the plain sample of its kept and excluded worlds together.
+pub proof fn sample_until_is_a_plain_sample(x: Quantity, kept: Int, seed: Int, patience: Int) {
+  require has_no_collision(x.node)
+
+  claim if x.sample_until(kept, seed, patience) returns own {
+    x.sample(kept + own.excluded, seed) returns plain and identical(plain, own)
+  }
+}
+
 // A value that a condition rules out never turns up in a sample.
 pub proof fn excluded_values_never_appear(x: Quantity, limit: F64, worlds: Int, seed: Int) {
   require has_no_collision(x.given(x.is_above(limit)).node)

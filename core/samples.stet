@@ -46,8 +46,7 @@ pub fn draw(formula: Frozen<Node>, count: Int, seed: Int) -> Samples fails Probl
   proof kept_or_excluded(formula, seed, count)
   if values.is_empty() { fail :all_excluded(count) }
 
-  sort(edit values)
-  Samples { values, excluded: count - values.size }
+  Samples { values: in_order(values), excluded: count - values.size }
 }
 
 pub fn draw_until(formula: Frozen<Node>, kept: Int, seed: Int, patience: Int) -> Samples
@@ -115,8 +114,7 @@ pub fn draw_until(formula: Frozen<Node>, kept: Int, seed: Int, patience: Int) ->
   }
 
   proof kept_or_excluded(formula, seed, drawn)
-  sort(edit values)
-  Samples { values, excluded: drawn - kept }
+  Samples { values: in_order(values), excluded: drawn - kept }
 }
 
 // True if these are exactly the formula's first `count` worlds, and nothing is wrong with them.
@@ -124,6 +122,11 @@ pub spec fn is_drawn_from(samples: Samples, formula: Frozen<Node>, seed: Int, co
   is_permutation(samples.values, kept_values(formula, seed, 0, count))
     and samples.excluded == excluded_count(formula, seed, count)
     and is_sound(formula, seed, count)
+    // This leaves only one order for 0 and -0, which tie.
+    and any values: List<F64> {
+      identical(values, kept_values(formula, seed, 0, count))
+        and identical(samples.values, in_order(values))
+    }
 }
 
 // True if a sample by kept worlds has no reason to stop before it has drawn this many.
@@ -173,12 +176,15 @@ pub spec fn is_stopped_by(
   }
 }
 
-fn sort(edit values: [F64]) {
-  proved require values.all(value => not value.is_nan())
-
-  claim is_permutation(values, old values) and is_ascending(values)
+fn in_order(take values: List<F64>) -> List<F64> {
+  claim never panics
+  claim terminates
+  claim if (old values).all(value => not value.is_nan()) {
+    is_permutation(result, old values) and is_ascending(result)
+  }
 
   numbers.sort_floats(edit values)
+  values
 }
 
 // The number of worlds that met every condition.
