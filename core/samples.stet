@@ -33,6 +33,7 @@ pub fn draw(formula: Frozen<Node>, count: Int, seed: Int) -> Samples fails Probl
   var source = Worlds.new(formula, seed), values = List<F64>(), drawn = 0
   while drawn < count {
     invariant 0 <= values.size <= drawn <= count and (drawn % batch_size == 0 or drawn == count)
+    invariant values.all(value => not value.is_nan())
     invariant if has_no_collision(formula) {
       identical(values, kept_values(formula, seed, 0, drawn)) and is_sound(formula, seed, drawn)
     }
