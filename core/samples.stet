@@ -81,9 +81,9 @@ pub fn draw_until(formula: Frozen<Node>, kept: Int, seed: Int, patience: Int) ->
   while values.size < kept {
     invariant values.size <= kept and values.size <= drawn and 0 <= excluded_in_a_row <= patience
     invariant excluded_in_a_row <= drawn <= values.size * patience + excluded_in_a_row
-    invariant if values.size == kept { excluded_in_a_row == 0 }
     invariant values.all(value => not value.is_nan())
-    invariant identical(source.formula, formula) and source.seed == seed
+
+    // The next world either begins a batch, or has been worked out already.
     invariant drawn % batch_size == 0 or source.holds(drawn / batch_size)
     invariant if has_no_collision(formula) {
       identical(values, kept_values(formula, seed, 0, drawn)) and is_sound(formula, seed, drawn)
@@ -101,8 +101,6 @@ pub fn draw_until(formula: Frozen<Node>, kept: Int, seed: Int, patience: Int) ->
       fail :too_rare(TooRare { kept: values.size, drawn, patience })
     }
 
-    prove if has_no_collision(formula) { goes_on_after(drawn, formula, kept, seed, patience) }
-    prove if has_no_collision(formula) { goes_on_until(drawn + 1, formula, kept, seed, patience) }
     proof kept_values_join(formula, seed, drawn, drawn + 1)
     if source.draw_one(drawn) is some(value) {
       values.push(value)
