@@ -140,6 +140,28 @@ The chance of a wrong yes or no is at most `risk`, however many stages it takes.
 
 A seed always gives an input the same value in the same world, whichever formula asks. So answers repeat, and two plans can be compared in the same worlds. For fresh worlds, pass another seed.
 
+### Sampling until enough worlds are kept
+With a rare condition, `sample` keeps few of its worlds. `quantity.sample_until(kept: 10_000, seed: 0, patience: 100_000_000)` takes the seed's worlds in their usual order, and stops at the one that brings the kept ones up to your number.
+
+```stet
+import local/uncertain { chance, roughly }
+
+fn main() {
+  bill = roughly("repairs", 2000, 9000).given(chance("flood", 0.01))
+  samples = bill.sample_until(kept: 10_000)
+  Console.print("kept {samples.kept()}, excluded {samples.excluded}")
+  Console.print("median {samples.percentile(50).round()}, 95th {samples.percentile(95).round()}")
+}
+```
+```text
+kept 10000, excluded 990383
+median 4239, 95th 8937
+```
+
+It returns the same `Samples` as asking for the kept and excluded worlds together, which here is `bill.sample(1_000_383)`. Worlds after the stop aren't counted, and an undefined one among them fails nothing.
+
+**It gives up once `patience` worlds in a row are excluded,** and fails as `:too_rare`, since a condition that's never met would otherwise make it run forever. Each kept world starts that count afresh. The default is ample for conditions that hold in one world in a million. For rarer ones, make it at least 30 divided by their probability. Using it all up takes about a second for a small formula, and minutes or more for a large one, so lower it to hear sooner of an impossible condition.
+
 ## Failures
 A call fails with a `Problem`, which prints as a sentence.
 
@@ -151,28 +173,31 @@ A call fails with a `Problem`, which prints as a sentence.
 | `:conflicting_inputs` | One input's name has two distributions, groups or directions, or is both in a group and in none. |
 | `:conflicting_groups` | One group's name has two correlations, or two places in the nesting. |
 | `:undefined_in_world` | In a world that wasn't excluded, the formula or a condition has no value, as after 0 / 0. Guard a value with `choose` or `given`, and a condition with `or_else` or another `given`. Infinity counts as a value. Only drawn worlds are looked at, so a decision that's settled early can miss a rare one. |
-| `:all_excluded` | A sample kept no worlds. |
+| `:all_excluded` | `sample` kept no worlds. |
+| `:too_rare` | `sample_until` gave up. Its `TooRare` has the worlds `kept` and `drawn` by then, and the `patience`. |
 
 ## Speed and memory
 On one core, bench/main.stet samples the cost of a 100-task project in a million worlds in about a second. A question takes about 700 bytes for each distinct part of its formula.
 
 A member takes longer to draw than an input in no group, so that project takes about five seconds with its hours in a group. Members and nesting have no limit, and time and memory grow in step with them: the total of 100,000 members is sampled in 1,000 worlds in about four seconds.
 
-**Worlds and bins have no limit, so bound any such number that comes from outside** before you pass it on. A sample takes 8 bytes for each world that it keeps, and a histogram takes 24 bytes for each bin. A decision keeps only its counts, so a large budget costs time and not memory.
+**Worlds and bins have no limit, so bound any such number that comes from outside** before you pass it on. A sample takes 8 bytes for each world that it keeps and none for those that it excludes, and a histogram takes 24 bytes for each bin. `sample_until` may draw as many as `kept` times `patience` worlds, so bound both. A decision keeps only its counts, so a large budget costs time and not memory.
 
 ## What's proved, and what's only tested
 core/meaning.stet says what a formula means, one world at a time: each input has one value there, which for a member depends only on itself and the groups that hold it, and a world is kept unless it violates a condition somewhere in the formula. These are proved against that definition. **They assume that two different parts of a formula never have the same fingerprint,** which is a SHA-256 hash.
 - A sample's values are exactly the formula's values in the kept worlds, and `excluded` is the number of the others.
+- `sample_until` gives exactly what `sample` does for its kept and excluded worlds together, with the same seed, down to the order of 0 and -0. It never goes past the world that makes up the number, or past `patience` excluded worlds in a row.
 - A decision's three counts are those of the first `drawn()` worlds. None is skipped, used twice or put in the wrong count, and no earlier stage would have settled the question.
 - An input has the same value in a world whichever formula or question asks, given the same seed. For a member, that's so whatever other members exist.
 - For any quantity `x`, every value of `x.minus(x)` is zero. If `x` can be sampled and its values are finite, then `x.minus(x)` can be sampled too.
 - Every value of `x.given(x.is_above(limit))` is above the limit.
-- A question fails only if one of its numbers is out of range, one name is given to two different inputs or two different groups, a sample keeps no worlds, or a kept world is undefined, and then it names the first such world. It never gives an answer in spite of those, though a decision doesn't look past the stage that settles it.
+- A question fails only if one of its numbers is out of range, one name is given to two different inputs or two different groups, `sample` keeps no worlds, `sample_until` meets `patience` excluded worlds in a row (or draws as many worlds as an Int holds), or a kept world is undefined, and then it names the first such world. It never gives an answer in spite of those, though a decision doesn't look past the stage that settles it, and `sample_until` doesn't look past the world where it stops.
 - A conflict names an input or a group that really has one, and says which of the two it is. An input or a group isn't blamed just because the group that holds it has a conflict.
 
 These are proved with no such assumption:
 - Making a group fails exactly when its correlation isn't from 0 to 1, or is below that of the group around it, and the failure has the group's name.
-- A sample's values are in order, none is undefined, and its kept and excluded worlds add up to the number that you asked for.
+- A sample's values are in order, and none is undefined. From `sample`, its kept and excluded worlds add up to the number that you asked for.
+- A sample from `sample_until` has exactly as many kept worlds as you asked for. Whether it answers or gives up, it counts at most `kept` times `patience` worlds.
 - A percentile is the lowest of the sample's values that at least that percent of them don't exceed. The share is worked out in floats.
 - A histogram's bins have no gap or overlap, and each count, including `below` and `above`, is the number of values that belong there. They run between the ends that you gave, or else from the lowest finite value to the highest. There are as many as you asked for, if those ends differ.
 - A decision's counts add up to no more than its budget, and to exactly the budget if it's undecided.
@@ -180,7 +205,7 @@ These are proved with no such assumption:
 - No call panics or runs forever, unless memory runs out or your own `Operand` does so. For the walk over a formula, that only rules out a loop that takes no memory. That it makes just one step for each distinct part rests on the assumption above.
 
 These are only tested:
-- **What each operation does.** The definition shares the code for `plus`, `is_below`, `and_also` and the rest, and takes the formula as those calls built it. Generated formulas, with every kind of input, some members and every operation, are sampled and asked as questions, and compared with a plain model.
+- **What each operation does.** The definition shares the code for `plus`, `is_below`, `and_also` and the rest, and takes the formula as those calls built it. Generated formulas, with every kind of input, some members and every operation, are sampled in both ways and asked as questions, and compared with a plain model.
 - **The draws.** The definition shares these too, so it's only tested that inputs follow their distributions, are independent from world to world and of those that no group holds them with, and keep their values from one version to the next (a new Stet may change the last digits of `normal`, `roughly` and members). So is which parameters are refused.
 - **How members move.** The definition shares the code for scores and for the value at a score, and takes each input's group and direction as the calls recorded them. So it's only tested that a member keeps its distribution, and that two inputs have the correlation of the innermost group that holds both. The first is tried for every kind of input, out to the tails, and the second in generated nestings, against a plain model.
 - That a formula with no groups gets the answers that it did before there were groups, which is tried on a few recorded ones. Its speed was compared by hand.
@@ -188,6 +213,8 @@ These are only tested:
 - That an integer operand doesn't compile. The types see to that, and test/operands.sh tries it on every operation.
 - That everything about a part goes into its fingerprint.
 - That a histogram's bins are equally wide, and that a round edge such as 0.3 is exact.
-- That a stage is 64 worlds, and the defaults.
+- That a stage is 64 worlds, the defaults, and what failures' messages say.
+
+That excluded worlds take no memory was measured by hand, on a sample that excluded five billion.
 
 One rule is checked at run time: if you make or edit a `Decision` yourself, its counts mustn't be negative, or add up to more than an Int holds.
