@@ -184,37 +184,48 @@ A member takes longer to draw than an input in no group, so that project takes a
 **Worlds and bins have no limit, so bound any such number that comes from outside** before you pass it on. A sample takes 8 bytes for each world that it keeps and none for those that it excludes, and a histogram takes 24 bytes for each bin. `sample_until` may draw as many as `kept` times `patience` worlds, so bound both. A decision keeps only its counts, so a large budget costs time and not memory.
 
 ## What's proved, and what's only tested
-core/meaning.stet says what a formula means, one world at a time: each input has one value there, which for a member depends only on itself and the groups that hold it, and a world is kept unless it violates a condition somewhere in the formula. These are proved against that definition. **They assume that two different parts of a formula never have the same fingerprint,** which is a SHA-256 hash.
+### Proved
+- A sample's values are in order, and none is undefined.
+- From `sample`, the kept and excluded worlds add up to the number that you asked for.
+- From `sample_until`, there are exactly as many kept worlds as you asked for. Whether it answers or gives up, it counts at most `kept` times `patience` worlds.
+- A percentile is the lowest of the sample's values that at least that percent of them don't exceed. The share is worked out in floats.
+- A histogram's bins have no gap or overlap, and each count, including `below` and `above`, is the number of values that belong there.
+- The bins run between the ends that you gave, or else from the lowest finite value to the highest. There are as many as you asked for, if those ends differ.
+- A decision's counts add up to no more than its budget, and to exactly the budget if it's undecided.
+- For a threshold above 0 and below 1, a decision is settled exactly when its kept worlds pass the statistical test in core/evidence.stet, worked out in floats. It's then a yes if the event's share of those worlds is above the threshold, and otherwise a no. That this test keeps to your `risk` is only tested.
+- A threshold of 1 always gets a no. A threshold of 0 gets a yes if the event happened, and is otherwise undecided.
+- Making a group fails exactly when its correlation isn't from 0 to 1, or is below that of the group around it. The failure names the group.
+- No call panics or runs forever, unless memory runs out or an `Operand` that you wrote does so. That doesn't limit how much time or memory a call takes.
+
+### Proved, with one assumption
+The package tells a formula's parts apart by their SHA-256 hashes. **These proofs assume that two different parts never have the same hash.** That everything about a part goes into its hash is only tested.
+
+They compare the package's answers with core/meaning.stet, which defines a formula's value in each world, and says that a world is kept unless it violates a condition somewhere in the formula.
 - A sample's values are exactly the formula's values in the kept worlds, and `excluded` is the number of the others.
-- `sample_until` gives exactly what `sample` does for its kept and excluded worlds together, with the same seed, down to the order of 0 and -0. It never goes past the world that makes up the number, or past `patience` excluded worlds in a row.
+- `sample_until` gives exactly what `sample` does for its kept and excluded worlds together, with the same seed. It stops at the world that makes up your number, unless it fails first.
 - A decision's three counts are those of the first `drawn()` worlds. None is skipped, used twice or put in the wrong count, and no earlier stage would have settled the question.
-- An input has the same value in a world whichever formula or question asks, given the same seed. For a member, that's so whatever other members exist.
+- Given the seed, an input has the same value in a world whichever formula or question asks, and whatever other members its group has.
 - For any quantity `x`, every value of `x.minus(x)` is zero. If `x` can be sampled and its values are finite, then `x.minus(x)` can be sampled too.
 - Every value of `x.given(x.is_above(limit))` is above the limit.
-- A question fails only if one of its numbers is out of range, one name is given to two different inputs or two different groups, `sample` keeps no worlds, `sample_until` meets `patience` excluded worlds in a row (or draws as many worlds as an Int holds), or a kept world is undefined, and then it names the first such world. It never gives an answer in spite of those, though a decision doesn't look past the stage that settles it, and `sample_until` doesn't look past the world where it stops.
-- A conflict names an input or a group that really has one, and says which of the two it is. An input or a group isn't blamed just because the group that holds it has a conflict.
+- A question fails exactly when one of these is so:
+  - One of its numbers is out of range.
+  - One name is given to two different inputs, or to two different groups. The failure names such an input or group, and says which kind it is. It doesn't blame one just for being inside a group that has a conflict.
+  - The formula or a condition is undefined in a kept world, and the failure names the first such world. Worlds after a question stops don't count.
+  - `sample` keeps no worlds.
+  - `sample_until` meets `patience` excluded worlds in a row, or draws as many worlds as an Int holds.
 
-These are proved with no such assumption:
-- Making a group fails exactly when its correlation isn't from 0 to 1, or is below that of the group around it, and the failure has the group's name.
-- A sample's values are in order, and none is undefined. From `sample`, its kept and excluded worlds add up to the number that you asked for.
-- A sample from `sample_until` has exactly as many kept worlds as you asked for. Whether it answers or gives up, it counts at most `kept` times `patience` worlds.
-- A percentile is the lowest of the sample's values that at least that percent of them don't exceed. The share is worked out in floats.
-- A histogram's bins have no gap or overlap, and each count, including `below` and `above`, is the number of values that belong there. They run between the ends that you gave, or else from the lowest finite value to the highest. There are as many as you asked for, if those ends differ.
-- A decision's counts add up to no more than its budget, and to exactly the budget if it's undecided.
-- For a threshold between 0 and 1, there's a yes or a no exactly when some worlds were kept and the evidence reaches 1 / `risk`, by the formula in core/evidence.stet, worked out in floats. It's a yes if the event's share of the kept worlds is above the threshold, and otherwise a no. A threshold of 1 always gets a no. A threshold of 0 gets a yes if the event happened, and is otherwise undecided.
-- No call panics or runs forever, unless memory runs out or your own `Operand` does so. For the walk over a formula, that only rules out a loop that takes no memory. That it makes just one step for each distinct part rests on the assumption above.
-
-These are only tested:
-- **What each operation does.** The definition shares the code for `plus`, `is_below`, `and_also` and the rest, and takes the formula as those calls built it. Generated formulas, with every kind of input, some members and every operation, are sampled in both ways and asked as questions, and compared with a plain model.
-- **The draws.** The definition shares these too, so it's only tested that inputs follow their distributions, are independent from world to world and of those that no group holds them with, and keep their values from one version to the next (a new Stet may change the last digits of `normal`, `roughly` and members). So is which parameters are refused.
-- **How members move.** The definition shares the code for scores and for the value at a score, and takes each input's group and direction as the calls recorded them. So it's only tested that a member keeps its distribution, and that two inputs have the correlation of the innermost group that holds both. The first is tried for every kind of input, out to the tails, and the second in generated nestings, against a plain model.
-- That a formula with no groups gets the answers that it did before there were groups, which is tried on a few recorded ones. Its speed was compared by hand.
+### Only tested
+The first three are gaps in the proofs just above, since core/meaning.stet relies on the package's own code for them.
+- **What each operation does,** such as `plus`, `is_below` or `choose`, and that each call builds the formula that you meant. Generated formulas, with every kind of input, some members and every operation, are put to all three questions and compared with a plain model.
+- **The draws.** Inputs follow their distributions, and are independent from world to world, and of each other unless a group holds both. A seed's values stay the same from one version to the next, though a new Stet may change the last digits of `normal`, `roughly` and members.
+- **How members move.** A member keeps its distribution, which is tried for every kind of input, out to the tails. Two inputs have the correlation of the innermost group that holds both, or its negative if just one is against its group. That's tried in generated nestings, against a plain model.
 - **The risk of a wrong answer.** It rests on a known theorem (see core/evidence.stet). For some thresholds and risks, the tests work it out exactly over the default budget of 100,000 worlds, judged every 64, and over 400 worlds judged one by one. Up to 100 billion worlds, they check answers against known bounds on the evidence.
+- That a histogram's bins are equally wide, and that a round edge such as 0.3 is exact. With very long or very small ends, such as 1e-16, an edge may be off by a rounding error.
+- Which of an input's parameters are refused.
 - That an integer operand doesn't compile. The types see to that, and test/operands.sh tries it on every operation.
-- That everything about a part goes into its fingerprint.
-- That a histogram's bins are equally wide, and that a round edge such as 0.3 is exact.
+- That a formula with no groups gets the answers that it did before there were groups, which is tried on a few recorded ones.
 - That a stage is 64 worlds, the defaults, and what failures' messages say.
 
-That excluded worlds take no memory was measured by hand, on a sample that excluded five billion.
+Two things were only measured by hand: that excluded worlds take no memory, on a sample that excluded five billion, and that adding groups didn't slow down formulas that have none.
 
-One rule is checked at run time: if you make or edit a `Decision` yourself, its counts mustn't be negative, or add up to more than an Int holds.
+One rule is checked at run time: if you make or edit a `Decision` yourself, it panics if a count is negative, or they add up to more than an Int holds.
