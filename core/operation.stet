@@ -64,3 +64,14 @@ pub fn truth(happens: Bool) -> F64 {
 fn if_defined(a: F64, b: F64, value: F64) -> F64 {
   if a.is_nan() or b.is_nan() { F64.nan() } else { value }
 }
+
+// No operation can tell equal numbers apart, as floats can 0 and -0.
+pub proof fn equal_operands_give_equal_results(a: F64, b: F64, c: F64, x: F64, y: F64, z: F64) {
+  require are_alike(a, x), are_alike(b, y), are_alike(c, z)
+
+  claim every operation: Unary { are_alike(operation.apply(a), operation.apply(x)) }
+  claim every operation: Binary { are_alike(operation.apply(a, b), operation.apply(x, y)) }
+  claim are_alike(branch(a, b, c), branch(x, y, z))
+}
+
+spec fn are_alike(a: F64, b: F64) -> Bool { a == b or (a.is_nan() and b.is_nan()) }

@@ -16,6 +16,7 @@ pub type Samples {
   pub readonly excluded: Int,      // This many other worlds violated a condition.
 }
   claim not @values.is_empty() and is_ascending(@values)
+  claim @values.all(value => not identical(value, -0.0))
 
 pub fn draw(formula: Frozen<Node>, count: Int, seed: Int) -> Samples fails Problem {
   claim if succeeds {

@@ -18,6 +18,7 @@ type Back = Int where 0 <= it <= 2
 
 table Constant | value: F64 {
   zero         | 0.0
+  minus_zero   | -0.0
   half         | 0.5
   two          | 2.0
   minus_one    | -1.0
@@ -264,7 +265,9 @@ fn Binary.of(self, a: F64, b: F64) -> F64 {
     :plus => a + b
     :minus => a - b
     :times => a * b
+    :over if b == 0.0 => a * F64.infinity()  // A zero has no sign, and 0 / 0 is undefined.
     :over => a / b
+    :pow if a == 0.0 and b < 0.0 => F64.infinity()
     :pow => a.pow(b)
     :min => min(a, b)
     :max => max(a, b)
@@ -415,7 +418,12 @@ test "each operation agrees with the model on each kind of operand, defined or n
     + Constant.all.map(constant => Number.constant(constant))
   for a in operands {
     for operation in Unary.all { check([root, :number(:unary(operation, a))], drawn, 0) }
-    for b in [Number.earlier(0), :input(:listed_too), :constant(:infinite)] {
+    for b in [
+      Number.earlier(0),
+      :input(:listed_too),
+      :constant(:infinite),
+      :constant(:minus_zero),
+    ] {
       for operation in Binary.all { check([root, :number(:binary(operation, a, b))], drawn, 0) }
       for operation in Comparison.all { check([root, :test(:compare(operation, a, b))], drawn, 0) }
     }
