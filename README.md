@@ -69,6 +69,8 @@ Convert before you divide: `F64(percent / 100)` is a float, so it compiles, but 
 
 A world that violates a condition anywhere in a formula is excluded and counted, even if that condition is in a branch that the world doesn't take. To apply one to just its own branch, write `.given(rain.negated().or_else(condition))`, which makes rain less likely among the kept worlds.
 
+**A zero has no sign,** whether it was written as -0, negated, multiplied, rounded or too small to hold. A positive number over zero is infinity, a negative one is minus infinity, and zero over zero is undefined. Zero to a negative power is infinity. A sample never holds a -0.
+
 ## Groups
 Independent overruns cancel out, but in a real project they come together. To say so, put the inputs in a group. **Each one keeps exactly the distribution that you gave it.**
 
@@ -185,7 +187,8 @@ A member takes longer to draw than an input in no group, so that project takes a
 
 ## What's proved, and what's only tested
 ### Proved
-- A sample's values are in order, and none is undefined.
+- A sample's values are in order, and none is undefined or -0.
+- Each operation gives equal results for equal operands, so none can tell -0 from 0. What those results are, as for 1 over 0, is only tested.
 - From `sample`, the kept and excluded worlds add up to the number that you asked for.
 - From `sample_until`, there are exactly as many kept worlds as you asked for. Whether it answers or gives up, it counts at most `kept` times `patience` worlds.
 - A percentile is the lowest of the sample's values that at least that percent of them don't exceed. The share is worked out in floats.
@@ -201,7 +204,7 @@ A member takes longer to draw than an input in no group, so that project takes a
 The package tells a formula's parts apart by their SHA-256 hashes. **These proofs assume that two different parts never have the same hash.** That everything about a part goes into its hash is only tested.
 
 They compare the package's answers with core/meaning.stet, which defines a formula's value in each world, and says that a world is kept unless it violates a condition somewhere in the formula.
-- A sample's values are exactly the formula's values in the kept worlds, and `excluded` is the number of the others.
+- A sample's values are exactly the formula's values in the kept worlds, with 0 for any -0, and `excluded` is the number of the others.
 - `sample_until` gives exactly what `sample` does for its kept and excluded worlds together, with the same seed. It stops at the world that makes up your number, unless it fails first.
 - A decision's three counts are those of the first `drawn()` worlds. None is skipped, used twice or put in the wrong count, and no earlier stage would have settled the question.
 - Given the seed, an input has the same value in a world whichever formula or question asks, and whatever other members its group has.

@@ -19,9 +19,14 @@ pub proof fn minus_itself_is_zero(x: Quantity, worlds: Int, seed: Int) {
       zero_or_undefined(formula, x.node, seed, world)
     }
 
+    prove meaning.kept_values(formula, seed, 0, worlds).all(value => value == 0.0)
+    prove every value in samples.with_plain_zeros(meaning.kept_values(formula, seed, 0, worlds)) {
+      value == 0.0
+    }
+
     permutation_all(
       difference.values,
-      meaning.kept_values(formula, seed, 0, worlds),
+      samples.with_plain_zeros(meaning.kept_values(formula, seed, 0, worlds)),
       value => value == 0.0,
     )
   }
@@ -66,6 +71,9 @@ pub proof fn minus_itself_has_a_value(x: Quantity, worlds: Int, seed: Int) {
   prove meaning.excluded_count(formula, seed, worlds)
     == meaning.excluded_count(x.node, seed, worlds)
   if x.sample(worlds, seed) returns own and own.values.all(value => value.is_finite()) {
+    spec values = meaning.kept_values(x.node, seed, 0, worlds)
+    prove samples.with_plain_zeros(values).all(value => value.is_finite())
+    prove values.all(value => value.is_finite())
     prove every world in 0..worlds {
       if meaning.is_kept(x.node, seed, world) { meaning.value_in(x.node, seed, world).is_finite() }
     }
@@ -106,9 +114,14 @@ pub proof fn excluded_values_never_appear(x: Quantity, limit: F64, worlds: Int, 
       above_or_undefined(condition, x.node, limit, seed, world)
     }
 
+    prove meaning.kept_values(formula, seed, 0, worlds).all(value => value > limit)
+    prove every value in samples.with_plain_zeros(meaning.kept_values(formula, seed, 0, worlds)) {
+      value > limit
+    }
+
     permutation_all(
       kept.values,
-      meaning.kept_values(formula, seed, 0, worlds),
+      samples.with_plain_zeros(meaning.kept_values(formula, seed, 0, worlds)),
       value => value > limit,
     )
   }

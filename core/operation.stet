@@ -2,6 +2,9 @@
 //
 // A NaN stands for a value that's undefined, as 0 / 0 is. Infinities are ordinary values. An
 // event's value is 1 if it happens and 0 if it doesn't, and it can be undefined too.
+//
+// A zero has no sign. Clearing it from every operand would slow all arithmetic down, so that's left
+// to the operations that could show it, and the law at the end proves that none was missed.
 
 pub type Unary = negate | abs | sqrt | exp | ln | floor | ceil | opposite
 
@@ -24,8 +27,8 @@ pub inline fn Unary.apply(self, a: F64) -> F64 {
     :negate => -a
     :abs => a.abs()
     :sqrt => a.sqrt()
-    :exp => a.exp()
-    :ln => a.ln()
+    :exp => with_plain_zero(a).exp()
+    :ln => with_plain_zero(a).ln()
     :floor => a.floor()
     :ceil => a.ceil()
     :opposite => 1.0 - a
@@ -39,8 +42,9 @@ pub inline fn Binary.apply(self, a: F64, b: F64) -> F64 {
     :add => a + b
     :subtract => a - b
     :multiply => a * b
-    :divide => a / b
-    :power => if_defined(a, b, a.pow(b))  // By itself, pow turns NaN^0 and 1^NaN into 1.
+    :divide => a / with_plain_zero(b)
+    // By itself, pow turns NaN^0 and 1^NaN into 1.
+    :power => if_defined(a, b, with_plain_zero(a).pow(with_plain_zero(b)))
     :min => min(a, b)
     :max => max(a, b)
     :less => if_defined(a, b, truth(a < b))
@@ -60,6 +64,9 @@ pub fn branch(test: F64, if_so: F64, if_not: F64) -> F64 {
 pub fn truth(happens: Bool) -> F64 {
   if happens { 1.0 } else { 0.0 }
 }
+
+// Turns -0 into 0, and leaves every other value as it is.
+pub inline fn with_plain_zero(value: F64) -> F64 { value + 0.0 }
 
 fn if_defined(a: F64, b: F64, value: F64) -> F64 {
   if a.is_nan() or b.is_nan() { F64.nan() } else { value }

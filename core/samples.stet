@@ -8,6 +8,7 @@ import ./meaning {
   excluded_count, has_problem, is_conflict_in, is_kept, is_sound, kept_or_excluded, kept_values,
   kept_values_join,
 }
+import ./operation { with_plain_zero }
 import ./problem { Problem, TooRare }
 import ./worlds { Worlds }
 
@@ -119,10 +120,10 @@ pub fn draw_until(formula: Frozen<Node>, kept: Int, seed: Int, patience: Int) ->
 
 // True if these are exactly the formula's first `count` worlds, and nothing is wrong with them.
 pub spec fn is_drawn_from(samples: Samples, formula: Frozen<Node>, seed: Int, count: Int) -> Bool {
-  is_permutation(samples.values, kept_values(formula, seed, 0, count))
+  is_permutation(samples.values, with_plain_zeros(kept_values(formula, seed, 0, count)))
     and samples.excluded == excluded_count(formula, seed, count)
     and is_sound(formula, seed, count)
-    // This leaves only one order for 0 and -0, which tie.
+    // From this, the prover can tell that two such samples are identical.
     and any values: List<F64> {
       identical(values, kept_values(formula, seed, 0, count))
         and identical(samples.values, in_order(values))
@@ -176,15 +177,30 @@ pub spec fn is_stopped_by(
   }
 }
 
+// Sorts the values, and drops the sign of any zero, which would show in a caller's own arithmetic.
 fn in_order(take values: List<F64>) -> List<F64> {
   claim never panics
   claim terminates
   claim if (old values).all(value => not value.is_nan()) {
-    is_permutation(result, old values) and is_ascending(result)
+    is_permutation(result, with_plain_zeros(old values)) and is_ascending(result)
   }
 
+  claim result.all(value => not identical(value, -0.0))
+
+  for edit value in values { value = with_plain_zero(value) }
+  prove identical(values, with_plain_zeros(old values))
+  prove if (old values).all(value => not value.is_nan()) { values.all(value => not value.is_nan()) }
+  prove values.all(value => not identical(value, -0.0))
   numbers.sort_floats(edit values)
   values
+}
+
+pub spec fn with_plain_zeros(values: [F64]) -> [F64] {
+  claim result.size == values.size
+  claim every at, value in values { identical(result[at], with_plain_zero(value)) }
+  claim every at, value in values { result[at] == value or value.is_nan() }
+
+  values.map(value => with_plain_zero(value))
 }
 
 // The number of worlds that met every condition.
