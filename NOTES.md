@@ -20,6 +20,7 @@
 14. A sample that I ask for by its kept worlds has exactly as many as I asked for.
 15. It's exactly the sample that I'd get, with the same seed, by asking for its kept and excluded worlds added together.
 16. Equal numbers give equal results in every operation. So a zero has no sign, however it came about.
+17. An amount that misses a decimal by a rounding error equals it, once I round to that decimal's places.
 
 ## Other rules
 - A condition holds for the whole formula, even from a branch that a world doesn't take. So `rain.choose(delay.given(rain), 0.0)` excludes every dry world, and `choose` can't guard a condition that's undefined.
@@ -35,6 +36,7 @@
 - For any threshold below 1, a decision that keeps no worlds, as with a budget of 0, is undecided.
 - A comparison with an undefined value is undefined, and not false. But a false side settles `and_also`, a true side settles `or_else`, and a violated condition excludes a world, whatever else is undefined there.
 - Arithmetic is that of 64-bit floats, so 1 / 0 and a result that's too large are infinite. So is a draw from `normal` or `roughly` that overflows on the way, as it may with extreme parameters. A range that's wider than the largest float is refused.
+- A number of places that isn't from 0 to 15 is refused by `round` itself, before any question is asked.
 - Two distributions are the same only if their parameters are, so one name with a 0 in one place and a -0 in another is a conflict, though no operation tells them apart. But a group's correlation of -0 is the same as 0, and a member's list is the same in any order, since neither changes a value in any world.
 - If a formula gives a group two correlations or two places, the conflict names that group, and not the groups or members that differ only by being in it.
 - A group can be made inside one with its own name, but any question about its members then fails as a conflict.

@@ -46,7 +46,7 @@ A `Quantity` is an uncertain number, and an `Event` happens in some worlds. Both
 
 | Kind | Methods |
 |-|-|
-| Arithmetic | `plus` `minus` `times` `over` `pow` `min` `max` `negated` `abs` `sqrt` `exp` `ln` `floor` `ceil` |
+| Arithmetic | `plus` `minus` `times` `over` `pow` `min` `max` `negated` `abs` `sqrt` `exp` `ln` `floor` `ceil` [`round`](#rounding) |
 | Comparisons, which give an Event | `is_below` `is_above` `is_at_most` `is_at_least` `is_exactly` |
 | Logic on Events | `and_also` `or_else` `negated` |
 | A branch | `event.choose(if_so, if_not)` |
@@ -65,11 +65,32 @@ That trait is `Operand`. Stet goes on to suggest a type of your own, but all tha
 | `x.times(1 / 2)` | `x.times(1.0 / 2.0)` |
 | `x.times(1 + percent / 100)` | `x.times(1.0 + F64(percent) / 100.0)` |
 
-Convert before you divide: `F64(percent / 100)` is a float, so it compiles, but its fraction is already gone. Numbers that aren't operands need no point, as in `uniform("x", 0, 1)`, `exactly(20)` and `percentile(50)`.
+Convert before you divide: `F64(percent / 100)` is a float, so it compiles, but its fraction is already gone. Numbers that aren't operands need no point, as in `uniform("x", 0, 1)`, `exactly(20)`, `round(2)` and `percentile(50)`.
 
 A world that violates a condition anywhere in a formula is excluded and counted, even if that condition is in a branch that the world doesn't take. To apply one to just its own branch, write `.given(rain.negated().or_else(condition))`, which makes rain less likely among the kept worlds.
 
 **A zero has no sign,** whether it was written as -0, negated, multiplied, rounded or too small to hold. A positive number over zero is infinity, a negative one is minus infinity, and zero over zero is undefined. Zero to a negative power is infinity. A sample never holds a -0.
+
+### Rounding
+**A computed amount can miss a tie, a whole number or a bin's edge.** Arithmetic is that of floats, so 100 times 1.1 is 110.00000000000001. That isn't at most 110, and its `ceil` is 111. The package can't know which tiny differences you meant, so comparisons and bins are exact. Round such an amount first:
+
+```stet
+import local/uncertain { chance }
+
+fn main() {
+  bill = chance("overrun", 0.1).choose(120.0, 100.0).times(1.1)
+  Console.print("{bill.is_at_most(110.0).is_more_likely_than(0.8)}")
+  Console.print("{bill.round(2).is_at_most(110.0).is_more_likely_than(0.8)}")
+}
+```
+```text
+no (happened: 0, did not: 64, excluded: 0)
+yes (happened: 118, did not: 10, excluded: 0)
+```
+
+`quantity.round(places: 0)` gives the nearest decimal with that many places, from 0 to 15, and it equals that decimal as you'd write it. Infinities, undefined values, and values too large to have such places stay as they are.
+
+A half goes away from zero, so 2.5 becomes 3 and -2.5 becomes -3. **But a value within a rounding error of a half may go either way.** A float holds 1.005 as slightly less, so at 2 places it becomes 1, and not 1.01.
 
 ## Groups
 Independent overruns cancel out, but in a real project they come together. To say so, put the inputs in a group. **Each one keeps exactly the distribution that you gave it.**
@@ -171,6 +192,7 @@ A call fails with a `Problem`, which prints as a sentence.
 |-|-|
 | `:bad_input` | An input's parameters are impossible, or aren't finite. |
 | `:bad_group` | A group's correlation isn't a number from 0 to 1, or is below that of the group around it. |
+| `:bad_places` | `round` was given a number of places that isn't from 0 to 15. |
 | `:bad_question` | A number in a question is out of range. |
 | `:conflicting_inputs` | One input's name has two distributions, groups or directions, or is both in a group and in none. |
 | `:conflicting_groups` | One group's name has two correlations, or two places in the nesting. |
@@ -198,6 +220,7 @@ A member takes longer to draw than an input in no group, so that project takes a
 - For a threshold above 0 and below 1, a decision is settled exactly when its kept worlds pass the statistical test in core/evidence.stet, worked out in floats. It's then a yes if the event's share of those worlds is above the threshold, and otherwise a no. That this test keeps to your `risk` is only tested.
 - A threshold of 1 always gets a no. A threshold of 0 gets a yes if the event happened, and is otherwise undecided.
 - Making a group fails exactly when its correlation isn't from 0 to 1, or is below that of the group around it. The failure names the group.
+- `round` fails exactly when its places aren't from 0 to 15.
 - No call panics or runs forever, unless memory runs out or an `Operand` that you wrote does so. That doesn't limit how much time or memory a call takes.
 
 ### Proved, with one assumption
@@ -224,6 +247,7 @@ The first three are gaps in the proofs just above, since core/meaning.stet relie
 - **How members move.** A member keeps its distribution, which is tried for every kind of input, out to the tails. Two inputs have the correlation of the innermost group that holds both, or its negative if just one is against its group. That's tried in generated nestings, against a plain model.
 - **The risk of a wrong answer.** It rests on a known theorem (see core/evidence.stet). For some thresholds and risks, the tests work it out exactly over the default budget of 100,000 worlds, judged every 64, and over 400 worlds judged one by one. Up to 100 billion worlds, they check answers against known bounds on the evidence.
 - That a histogram's bins are equally wide, and that a round edge such as 0.3 is exact. With very long or very small ends, such as 1e-16, an edge may be off by a rounding error.
+- That `round` gives the nearest decimal, and restores a decimal of up to 15 digits that was missed by a rounding error. Both are tried for every number of places, on values of all lengths.
 - Which of an input's parameters are refused.
 - That an integer operand doesn't compile. The types see to that, and test/operands.sh tries it on every operation.
 - That a formula with no groups gets the answers that it did before there were groups, which is tried on a few recorded ones.

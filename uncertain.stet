@@ -153,6 +153,16 @@ pub fn Quantity.ln(self) -> Quantity { @unary(:ln) }
 pub fn Quantity.floor(self) -> Quantity { @unary(:floor) }
 pub fn Quantity.ceil(self) -> Quantity { @unary(:ceil) }
 
+// The nearest decimal with this many places, from 0 to 15. A half goes away from zero, but a value
+// that's within a rounding error of one may go either way.
+pub fn Quantity.round(self, places: Int = 0) -> Quantity fails Problem {
+  claim succeeds == (0 <= places <= 15)
+
+  if not 0 <= places <= 15 { fail :bad_places(places) }
+
+  @binary(:round, F64.from_decimal(1, places))
+}
+
 fn Quantity.unary(self, operator: Unary) -> Quantity {
   Quantity { node: graph.node(:unary(operator, @node)) }
 }

@@ -1,7 +1,6 @@
 // Counts values in bins of equal width.
 
-// A float can hold every whole number up to this.
-const exact_limit = 1 << 53
+import ./operation { exact_limit }
 
 // A bin has the values from its low up to its high. Only the last bin includes its high.
 pub data Bin { low: F64, high: F64, count: Int }

@@ -149,7 +149,7 @@ pub spec fn has_problem(formula: Frozen<Node>, seed: Int, count: Int, problem: P
     :conflicting_inputs(_) | :conflicting_groups(_) => is_conflict_in(problem, formula)
     :undefined_in_world(world) => is_first_undefined(world, formula, seed, 0, count)
     :all_excluded(drawn) => drawn == count and excluded_count(formula, seed, count) == count
-    :bad_input(_) | :bad_group(_) | :bad_question(_) | :too_rare(_) => false
+    :bad_input(_) | :bad_group(_) | :bad_places(_) | :bad_question(_) | :too_rare(_) => false
   }
 }
 

@@ -6,6 +6,9 @@
 // A zero has no sign. Clearing it from every operand would slow all arithmetic down, so that's left
 // to the operations that could show it, and the law at the end proves that none was missed.
 
+// A float can hold every whole number up to this.
+pub const exact_limit = 1 << 53
+
 pub type Unary = negate | abs | sqrt | exp | ln | floor | ceil | opposite
 
 pub type Binary =
@@ -16,6 +19,7 @@ pub type Binary =
   | power
   | min
   | max
+  | round  // The second operand is a power of ten, such as 100 for two decimal places.
   | less
   | at_most
   | equal
@@ -47,6 +51,7 @@ pub inline fn Binary.apply(self, a: F64, b: F64) -> F64 {
     :power => if_defined(a, b, with_plain_zero(a).pow(with_plain_zero(b)))
     :min => min(a, b)
     :max => max(a, b)
+    :round => nearest_decimal(with_plain_zero(a), with_plain_zero(b))
     :less => if_defined(a, b, truth(a < b))
     :at_most => if_defined(a, b, truth(a <= b))
     :equal => if_defined(a, b, truth(a == b))
@@ -54,6 +59,16 @@ pub inline fn Binary.apply(self, a: F64, b: F64) -> F64 {
     :both => if a == 0.0 or b == 0.0 { 0.0 } else { if_defined(a, b, 1.0) }
     :either => if a == 1.0 or b == 1.0 { 1.0 } else { if_defined(a, b, 0.0) }
   }
+}
+
+// Returns the nearest whole number of tenths, hundredths or the like, where `scale` of them make 1.
+fn nearest_decimal(value: F64, scale: F64) -> F64 {
+  // `round_to` scales the whole part too, which can round a long value's last digit the wrong way.
+  whole = value.trunc()
+  count = whole * scale + ((value - whole) * scale).round()
+
+  // Past this limit, no other float is nearer to the decimal than the value is.
+  if count.abs() < F64(exact_limit) { count / scale } else { value }
 }
 
 // The side that isn't taken may be undefined, so a branch can guard a division.

@@ -2,6 +2,7 @@
 pub type Problem =
   | bad_input(BadInput)
   | bad_group(BadGroup)
+  | bad_places(Int)           // A quantity can't be rounded to this many decimal places.
   | conflicting_inputs(Text)  // One formula has two different inputs with this name.
   | conflicting_groups(Text)  // One formula has two different groups with this name.
   | bad_question(Text)        // This says what the question's arguments have to be.
@@ -18,6 +19,7 @@ pub Problem is Shown {
     match self {
       :bad_input(input) => "can't make the input \"{input.name}\": {input.reason}"
       :bad_group(group) => "can't make the group \"{group.name}\": {group.reason}"
+      :bad_places(places) => "can't round to {places} decimal places: it must be from 0 to 15"
       :conflicting_inputs(name) => "two different inputs are both named \"{name}\""
       :conflicting_groups(name) => "two different groups are both named \"{name}\""
       :bad_question(reason) => reason

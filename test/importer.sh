@@ -21,7 +21,7 @@ stet new . tool empty
 stet add "$package" local/uncertain > added.txt 2>&1 || { cat added.txt; exit 1; }
 if grep -iE 'panic|guard|terminate|not proved' added.txt; then exit 1; fi
 
-for example in 1 2 3; do
+for example in 1 2 3 4; do
   readme_block stet $example > src/main.stet
   readme_block text $example > expected.txt
   stet run src/main.stet > printed.txt

@@ -61,7 +61,8 @@ operand_places() {
   grep -v '(self)' uncertain.stet | sed -nE 's/^pub fn ((Quantity|Event)\.[a-z0-9_]+).*/\1/p' |
     while read -r method; do
       case $method in
-        *.given | *.and_also | *.or_else | *.sample | *.sample_until | *.is_more_likely_than) ;;
+        *.round | *.given | *.and_also | *.or_else) ;;
+        *.sample | *.sample_until | *.is_more_likely_than) ;;
         Event.choose) echo 'rain.choose(#,0.0) rain.choose(0.0,#)' ;;
         Event.*) echo "rain.${method#*.}(#)" ;;
         Quantity.*) echo "cost.${method#*.}(#)" ;;

@@ -28,7 +28,7 @@ table Constant | value: F64 {
 type Number = earlier(Back) | input(Input) | constant(Constant)
 type Test = earlier(Back) | chance(Chance)
 
-type Unary = negated | abs | sqrt | exp | ln | floor | ceil
+type Unary = negated | abs | sqrt | exp | ln | floor | ceil | round | round_to_cents
 type Binary = plus | minus | times | over | pow | min | max
 type Comparison = below | above | at_most | at_least | exactly
 
@@ -125,6 +125,8 @@ fn Unary.build(self, a: Quantity) -> Quantity {
     :ln => a.ln()
     :floor => a.floor()
     :ceil => a.ceil()
+    :round => a.round()
+    :round_to_cents => a.round(2)
   }
 }
 
@@ -255,6 +257,9 @@ fn Unary.of(self, a: F64) -> F64 {
     :ln => a.ln()
     :floor => a.floor()
     :ceil => a.ceil()
+    :round => a.round()
+    :round_to_cents if not a.is_finite() => a
+    :round_to_cents => a.to_fixed(2).to_float() else panic("it was printed from a float")
   }
 }
 

@@ -28,6 +28,7 @@ fn zeros() -> List<Quantity> {
     exactly(-0.5).ceil(),
     exactly(0).times(-3.0),
     exactly(-1e-200).times(1e-200),
+    exactly(-0.001).round(2),
     one_of("listed", [-0.0]),
   ]
 }
