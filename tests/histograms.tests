@@ -118,3 +118,17 @@ test "any range that's centered on zero is split at zero" (end: F64, half: BinCo
   histogram = exactly(0).sample(1).histogram_between(-end.abs(), end.abs(), 2 * half)
   expect histogram.bins[half].low == 0.0
 }
+
+test "a list counts the same in any units" {
+  power = each(0, -16, -300, -20, 22, 299)
+  values = List.filled_by(7, at => F64.from_decimal(at + 1, power))
+  bins = one_of("d", values).sample().histogram(6).bins
+  expect bins.map(bin => bin.count) == [1443, 1382, 1502, 1399, 1419, 2855]
+  expect bins.map(bin => bin.low) == values[..6]
+}
+
+test "a round value lands in the bin that starts at it, between tiny or huge ends" {
+  (value, low, high) = each((0.0, -3e-20, 7e-20), (3e25, 0.0, 1e26))
+  fourth = exactly(value).sample(1).histogram_between(low, high, bins: 10).bins[3]
+  expect fourth.low == value and fourth.count == 1
+}
