@@ -2,6 +2,7 @@ import uncertain { Bin, Histogram, Samples, exactly, one_of, uniform }
 
 type BinCount = Int where 1 <= it <= 40
 type Places = Int where 0 <= it <= 10
+type Power = Int where -300 <= it <= 285  // Times up to 15 digits, these reach 1e300.
 
 // Counts each part of the histogram again, the slow way.
 fn describes(histogram: Histogram, samples: Samples) -> Bool {
@@ -131,4 +132,52 @@ test "a round value lands in the bin that starts at it, between tiny or huge end
   (value, low, high) = each((0.0, -3e-20, 7e-20), (3e25, 0.0, 1e26))
   fourth = exactly(value).sample(1).histogram_between(low, high, bins: 10).bins[3]
   expect fourth.low == value and fourth.count == 1
+}
+
+// True if each of these evenly spaced values is the low of its own bin, and is counted there.
+fn are_edges(edges: [F64], histogram: Histogram, samples: Samples) -> Bool {
+  histogram.bins.map(bin => bin.low) == edges[..edges.size - 1] and describes(histogram, samples)
+}
+
+test "a round edge is exact at any power of ten, whoever gives the ends" (
+  start: i32,
+  step: u16,
+  power: Power,
+  bins: BinCount,
+) {
+  edges = List.filled_by(bins + 1, at => F64.from_decimal(start + (Int(step) + 1) * at, power))
+  samples = one_of("x", edges).sample(100)
+  expect are_edges(edges, samples.histogram_between(edges[0], edges[bins], bins), samples)
+
+  ends = one_of("x", [edges[0], edges[bins]]).sample(100)
+  expect are_edges(edges, ends.histogram(bins), ends)
+}
+
+test "every power of ten has exact edges, even with more digits than the ends have" {
+  samples = exactly(0).sample(1)
+  for power in -303..=286 {
+    for (start, step, bins) in [
+      (0, 125, 8),
+      (-3000, 1000, 10),
+      (-7000, 875, 8),
+      (1000, 375, 16),
+      (12_345_678_901_234, 1_111_111_111_111, 40),
+    ] {
+      edges = List.filled_by(bins + 1, at => F64.from_decimal(start + step * at, power))
+      expect are_edges(edges, samples.histogram_between(edges[0], edges[bins], bins), samples)
+    }
+  }
+}
+
+test "an end that's next to nothing beside the other doesn't spoil round edges" (
+  step: u16,
+  power: Power,
+  bins: BinCount,
+) {
+  (sign, side) = each((1.0, 1), (-1.0, 1), (1.0, -1), (-1.0, -1))
+  var edges = List.filled_by(bins + 1, at => F64.from_decimal(side * (Int(step) + 1) * at, power))
+  edges[0] = sign * F64.from_decimal(1, power - 20)
+  edges.sort()
+  samples = one_of("x", edges).sample(100)
+  expect are_edges(edges, samples.histogram_between(edges[0], edges[bins], bins), samples)
 }
