@@ -14,13 +14,14 @@
 8. No formula or question makes the package panic or run forever, unless memory runs out.
 9. No operation takes an integer as an operand, so a fraction of integers that I write there is refused before my program runs.
 10. Two inputs move together exactly as much as the innermost group that holds both says, and otherwise are independent.
-11. A formula with no groups gets exactly the answers that it got before there were groups, for every seed, and as fast, except where those broke rule 16.
+11. A formula with no groups gets exactly the answers that it got before there were groups, for every seed, and as fast, except where those broke rule 16 or 18.
 12. Given the seed, an input's value in a world is the same whichever formula asks, whatever other members exist, and in whatever order they were made.
 13. Members and nesting have no limit, and time and memory grow only in step with the number of members and groups.
 14. A sample that I ask for by its kept worlds has exactly as many as I asked for.
 15. It's exactly the sample that I'd get, with the same seed, by asking for its kept and excluded worlds added together.
 16. Equal numbers give equal results in every operation. So a zero has no sign, however it came about.
 17. An amount that misses a decimal by a rounding error equals it, once I round to that decimal's places.
+18. A round value lands in the bin that starts at it, whatever its power of ten.
 
 ## Other rules
 - A condition holds for the whole formula, even from a branch that a world doesn't take. So `rain.choose(delay.given(rain), 0.0)` excludes every dry world, and `choose` can't guard a condition that's undefined.
@@ -42,4 +43,4 @@
 - A group can be made inside one with its own name, but any question about its members then fails as a conflict.
 - A member keeps its distribution, but not the values that a seed gave it outside the group, even at a correlation of 0.
 - A bin includes its low, and only the last one includes its high. A histogram whose ends are equal has one bin. `histogram` gives no bins if no value is finite.
-- A bin's edges are worked out in decimals, so a bin that should start at 0.3 does, and has the 0.3s. If the ends have too many digits for that (about 14, and fewer with many bins), an edge may be off by a rounding error. A range that's centered on 0, with an even number of bins, is always split at 0.
+- An edge is round if it's a decimal of up to 15 significant digits. Any other may be off by a rounding error. An end that's too small to move any edge counts as 0, so the bins from 1 to 1e26 have the same inner edges as those from 0. A range that's centered on 0, with an even number of bins, is always split at 0.

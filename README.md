@@ -157,6 +157,8 @@ Members move together as bell curves do, which is called a Gaussian copula. In e
 | `values` | The kept worlds' values, from lowest to highest |
 | `kept()`, `excluded` | How many worlds met every condition, and how many didn't |
 
+**A round value lands in the bin that starts at it,** since a round edge such as 0.3 or 3e25 is exact, for sizes from 1e-300 to 1e300. But if the ends have too many significant digits (about 14, and fewer with many bins), an edge may be off by a rounding error. Count from the first digit of the larger end to the last of either, so 0.001 to 1000 has seven. A computed end such as 0.7000000000000001 has too many, so [round](#rounding) the quantity first.
+
 `event.is_more_likely_than(threshold, risk: 0.01, budget: 100_000, seed: 0)` draws 64 worlds at a time until the question is settled or the budget is spent. Its `Decision` has an `answer` of `:yes`, `:no` or `:undecided`, the counts `happened`, `did_not` and `excluded`, and their sum, `drawn()`.
 
 The chance of a wrong yes or no is at most `risk`, however many stages it takes. Closer questions cost more: near a threshold of 0.5, a gap of 0.1 takes about 400 worlds, and a gap of 0.01 about 50,000.
@@ -246,7 +248,7 @@ The first three are gaps in the proofs just above, since core/meaning.stet relie
 - **The draws.** Inputs follow their distributions, and are independent from world to world, and of each other unless a group holds both. A seed's values stay the same from one version to the next, though a new Stet may change the last digits of `normal`, `roughly` and members.
 - **How members move.** A member keeps its distribution, which is tried for every kind of input, out to the tails. Two inputs have the correlation of the innermost group that holds both, or its negative if just one is against its group. That's tried in generated nestings, against a plain model.
 - **The risk of a wrong answer.** It rests on a known theorem (see core/evidence.stet). For some thresholds and risks, the tests work it out exactly over the default budget of 100,000 worlds, judged every 64, and over 400 worlds judged one by one. Up to 100 billion worlds, they check answers against known bounds on the evidence.
-- That a histogram's bins are equally wide, and that a round edge such as 0.3 is exact. With very long or very small ends, such as 1e-16, an edge may be off by a rounding error.
+- That a histogram's bins are equally wide, and that a round edge such as 0.3 is exact, which is tried at every power of ten from 1e-300 to 1e300.
 - That `round` gives the nearest decimal, and restores a decimal of up to 15 digits that was missed by a rounding error. Both are tried for every number of places, on values of all lengths.
 - Which of an input's parameters are refused.
 - That an integer operand doesn't compile. The types see to that, and test/operands.sh tries it on every operation.

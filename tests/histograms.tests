@@ -155,7 +155,7 @@ test "a round edge is exact at any power of ten, whoever gives the ends" (
 
 test "every power of ten has exact edges, even with more digits than the ends have" {
   samples = exactly(0).sample(1)
-  for power in -303..=286 {
+  for power in -303..=297 {
     for (start, step, bins) in [
       (0, 125, 8),
       (-3000, 1000, 10),
@@ -164,6 +164,8 @@ test "every power of ten has exact edges, even with more digits than the ends ha
       (12_345_678_901_234, 1_111_111_111_111, 40),
     ] {
       edges = List.filled_by(bins + 1, at => F64.from_decimal(start + step * at, power))
+      if not edges[bins].is_finite() { continue }  // The longest ends overflow first.
+
       expect are_edges(edges, samples.histogram_between(edges[0], edges[bins], bins), samples)
     }
   }
@@ -180,4 +182,9 @@ test "an end that's next to nothing beside the other doesn't spoil round edges" 
   edges.sort()
   samples = one_of("x", edges).sample(100)
   expect are_edges(edges, samples.histogram_between(edges[0], edges[bins], bins), samples)
+}
+
+test "ends with too many digits aren't taken for round ones" {
+  histogram = one_of("d", [1, 2, 3, 4, 5, 6, 7]).times(0.1).sample().histogram(6)
+  expect histogram.bins.map(bin => bin.count) == [1443, 1382, 1502, 2818, 0, 2855]
 }
