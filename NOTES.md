@@ -1,7 +1,7 @@
 # Notes
 
 ## Open questions
-- **When should a sample by kept worlds give up?** The ticket gives it no limit, but a condition that's never met would then run forever, against rule 8, and drawing can't tell such a condition from a very rare one. So it fails as `:too_rare` once 100 million worlds in a row are excluded, and the caller can change that number, its `patience`. Is that the right default? A higher one lets rarer conditions through, and takes longer to report an impossible one.
+None.
 
 ## Rules that must always hold
 1. An input takes one value in each world, however often I use it. So any finite value minus itself is exactly zero.

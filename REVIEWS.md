@@ -1,4 +1,5 @@
 # Reviews
+Each describes the commit that it names. Since then, gaps 5 and 8 have been fixed, `round` has been added for gaps 7 and 9, and the owner has settled on the default patience in gap 3. The others stay as they are.
 
 ## 2027-01-07, of 1d4eb30
 **No bug found.** I read the package's code, and tried it from a separate project that imports it.
