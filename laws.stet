@@ -20,10 +20,6 @@ pub proof fn minus_itself_is_zero(x: Quantity, worlds: Int, seed: Int) {
     }
 
     prove meaning.kept_values(formula, seed, 0, worlds).all(value => value == 0.0)
-    prove every value in samples.with_plain_zeros(meaning.kept_values(formula, seed, 0, worlds)) {
-      value == 0.0
-    }
-
     permutation_all(
       difference.values,
       samples.with_plain_zeros(meaning.kept_values(formula, seed, 0, worlds)),
@@ -73,7 +69,6 @@ pub proof fn minus_itself_has_a_value(x: Quantity, worlds: Int, seed: Int) {
   if x.sample(worlds, seed) returns own and own.values.all(value => value.is_finite()) {
     spec values = meaning.kept_values(x.node, seed, 0, worlds)
     prove samples.with_plain_zeros(values).all(value => value.is_finite())
-    prove values.all(value => value.is_finite())
     prove every world in 0..worlds {
       if meaning.is_kept(x.node, seed, world) { meaning.value_in(x.node, seed, world).is_finite() }
     }

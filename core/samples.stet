@@ -189,7 +189,6 @@ fn in_order(take values: List<F64>) -> List<F64> {
 
   for edit value in values { value = with_plain_zero(value) }
   prove identical(values, with_plain_zeros(old values))
-  prove if (old values).all(value => not value.is_nan()) { values.all(value => not value.is_nan()) }
   prove values.all(value => not identical(value, -0.0))
   numbers.sort_floats(edit values)
   values
