@@ -252,7 +252,7 @@ The first three are gaps in the proofs just above, since core/meaning.stet relie
 - That `round` gives the nearest decimal, and restores a decimal of up to 15 digits that was missed by a rounding error. Both are tried for every number of places, on values of all lengths.
 - Which of an input's parameters are refused.
 - That an integer operand doesn't compile. The types see to that, and test/operands.sh tries it on every operation.
-- That a formula with no groups gets the answers that it did before there were groups, which is tried on a few recorded ones.
+- That a formula with no groups gets the answers that it did before there were groups, apart from the rules for zeros and round edges. That's tried on a few recorded ones.
 - That a stage is 64 worlds, the defaults, and what failures' messages say.
 
 Two things were only measured by hand: that excluded worlds take no memory, on a sample that excluded five billion, and that adding groups didn't slow down formulas that have none.
