@@ -1,6 +1,6 @@
 // A zero has no sign, however it came about.
 
-import uncertain { Quantity, exactly, normal, one_of }
+import uncertain { Quantity, chance, exactly, normal, one_of, triangular, uniform }
 import ./helpers { is_always }
 
 test "a payback that never comes takes forever, however the saving is written" {
@@ -52,4 +52,20 @@ test "a zero in a sample has no sign to spoil the caller's own division" {
     expect 1.0 / zero.sample(1).percentile(50) == F64.infinity()
     expect 1.0 / zero.sample_until(1).percentile(50) == F64.infinity()
   }
+}
+
+test "a -0 in an input or a question is as good as 0" {
+  inputs = [0.0, -0.0].map(zero => [
+    uniform("x", zero, 1),
+    triangular("x", 0, zero, 1),
+    normal("x", zero, zero),
+    chance("x", zero).choose(1.0, 0.0),
+  ])
+
+  for at, plain in inputs[0] {
+    expect inputs[1][at].sample(200).values == plain.sample(200).values
+  }
+
+  event = chance("x", each(0.0, 0.5))
+  expect event.is_more_likely_than(-0.0, budget: 200) == event.is_more_likely_than(0, budget: 200)
 }
