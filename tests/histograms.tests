@@ -1,8 +1,10 @@
-import uncertain { Bin, Histogram, Samples, exactly, one_of, uniform }
+import uncertain { Bin, Histogram, Quantity, Samples, exactly, one_of, uniform }
 
 type BinCount = Int where 1 <= it <= 40
 type Places = Int where 0 <= it <= 10
 type Power = Int where -300 <= it <= 285  // Times up to 15 digits, these reach 1e300.
+
+fn one_to_seven() -> Quantity { one_of("d", [1, 2, 3, 4, 5, 6, 7]) }
 
 // Counts each part of the histogram again, the slow way.
 fn describes(histogram: Histogram, samples: Samples) -> Bool {
@@ -185,6 +187,25 @@ test "an end that's next to nothing beside the other doesn't spoil round edges" 
 }
 
 test "ends with too many digits aren't taken for round ones" {
-  histogram = one_of("d", [1, 2, 3, 4, 5, 6, 7]).times(0.1).sample().histogram(6)
+  histogram = one_to_seven().times(0.1).sample().histogram(6)
   expect histogram.bins.map(bin => bin.count) == [1443, 1382, 1502, 2818, 0, 2855]
+}
+
+test "an edge that isn't round is the nearest float, between short ends" {
+  histogram = exactly(0).sample().histogram_between(0.1, 0.2, bins: 3)
+  expect histogram.bins.map(bin => bin.low) == [0.1, 0.13333333333333333, 0.16666666666666666]
+  expect histogram.below == 10_000
+  expect exactly(0).sample(1).histogram_between(0.1, 0.2, bins: 3).below == 1
+}
+
+test "equal ends get one bin, and the other values are counted outside it" {
+  expect one_to_seven().sample().histogram_between(3, 3, bins: 4)
+    == Histogram { below: 2825, bins: [Bin { low: 3, high: 3, count: 1502 }], above: 5673 }
+}
+
+test "a sample of only infinities has no bins, and still has percentiles" {
+  samples = one_to_seven().minus(2.5).over(0.0).sample()
+  expect samples.histogram() == Histogram { below: 2825, bins: [], above: 7175 }
+  expect samples.percentile(28.25) == -F64.infinity()
+  expect samples.percentile(28.26) == F64.infinity()
 }

@@ -152,7 +152,14 @@ test "a member's impossible parameters are refused" {
 // A change to these would change the answers that users have already reported.
 test "a seed gives a member the worlds that it always has" {
   member = group("steel", 0.5, inside: group("site", 0.2)).member(:against)
-  totals = [(uniform("x", 0, 1, member), "47.535131"), (normal("x", 0, 1, member), "-5.786253")]
+  totals = [
+    (uniform("x", 0, 1, member), "47.535131"),
+    (triangular("x", 0, 1, 4, member), "161.520217"),
+    (normal("x", 0, 1, member), "-5.786253"),
+    (roughly("x", 1, 10, member), "403.917374"),
+    (one_of("x", [300, 1, 20], member), "9398.000000"),
+    (chance("x", 0.3, member).choose(1.0, 0.0), "28.000000"),
+  ]
 
   for (input, total) in totals {
     expect input.sample(100, 7).values.sum().to_fixed(6) == total

@@ -96,3 +96,10 @@ test "the last digit that a float holds is rounded rightly" {
   expect rounded(29375686309537.473, 2) == 29375686309537.47
   expect rounded(49950908761405.125, 2) == 49950908761405.13
 }
+
+test "a condition can ask for a rounded value exactly" {
+  x = uniform("x", 0, 1)
+  samples = x.given(x.round(1).is_exactly(0.3)).sample()
+  expect samples.kept() == 957 and samples.excluded == 9043
+  expect samples.values.all(value => 0.25 <= value <= 0.35)
+}
