@@ -160,7 +160,10 @@ pub fn Quantity.round(self, places: Int = 0) -> Quantity fails Problem {
 
   if not 0 <= places <= 15 { fail :bad_places(places) }
 
-  @binary(:round, F64.from_decimal(1, places))
+  // The places go in as a second operand, so that the operation needn't hold a number of its own,
+  // and a fingerprint covers them as it does any constant. As a power of ten, they're ready to use.
+  scale = F64.from_decimal(1, places)
+  @binary(:round, scale)
 }
 
 fn Quantity.unary(self, operator: Unary) -> Quantity {

@@ -8,6 +8,7 @@
 import random
 import sha256 { Sha256 }
 import ./distribution { Bell, Distribution }
+import ./floats { with_plain_zero }
 import ./input { Column, batch_size }
 import ./problem { BadGroup, Problem }
 
@@ -28,7 +29,8 @@ pub fn Group.new(name: Str, correlation: F64, around: F64) -> Group fails Proble
     fail :bad_group(BadGroup { name, reason })
   }
 
-  Group { name, correlation: correlation.abs() }  // This makes -0 the same as 0.
+  // A fingerprint tells -0 from 0, which would make two groups of this one.
+  Group { name, correlation: with_plain_zero(correlation) }
 }
 
 // No input's text begins as this one does, so a group shares nothing with an input of its name.

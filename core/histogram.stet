@@ -1,6 +1,6 @@
 // Counts values in bins of equal width.
 
-import ./operation { exact_limit }
+import ./floats { exact_limit }
 
 // Any decimal of up to 15 digits can be read back from a float, so it's known as it was written.
 type Short = Int where -1_000_000_000_000_000 < it < 1_000_000_000_000_000

@@ -3,11 +3,12 @@
 // A NaN stands for a value that's undefined, as 0 / 0 is. Infinities are ordinary values. An
 // event's value is 1 if it happens and 0 if it doesn't, and it can be undefined too.
 //
-// A zero has no sign. Clearing it from every operand would slow all arithmetic down, so that's left
-// to the operations that could show it, and the law at the end proves that none was missed.
+// A zero has no sign, and the law at the end proves that no operation can show one. It would slow
+// all arithmetic down to clear it from every operand. So it's cleared from a divisor and from a
+// power's base, where it would show, as in 1 / -0. It's also cleared for `exp`, `ln` and a power's
+// exponent, where it wouldn't, only because the prover can't see into those.
 
-// A float can hold every whole number up to this.
-pub const exact_limit = 1 << 53
+import ./floats { exact_limit, with_plain_zero }
 
 pub type Unary = negate | abs | sqrt | exp | ln | floor | ceil | opposite
 
@@ -51,7 +52,7 @@ pub inline fn Binary.apply(self, a: F64, b: F64) -> F64 {
     :power => if_defined(a, b, with_plain_zero(a).pow(with_plain_zero(b)))
     :min => min(a, b)
     :max => max(a, b)
-    :round => nearest_decimal(with_plain_zero(a), with_plain_zero(b))
+    :round => nearest_decimal(a, with_plain_zero(b))
     :less => if_defined(a, b, truth(a < b))
     :at_most => if_defined(a, b, truth(a <= b))
     :equal => if_defined(a, b, truth(a == b))
@@ -79,9 +80,6 @@ pub fn branch(test: F64, if_so: F64, if_not: F64) -> F64 {
 pub fn truth(happens: Bool) -> F64 {
   if happens { 1.0 } else { 0.0 }
 }
-
-// Turns -0 into 0, and leaves every other value as it is.
-pub inline fn with_plain_zero(value: F64) -> F64 { value + 0.0 }
 
 fn if_defined(a: F64, b: F64, value: F64) -> F64 {
   if a.is_nan() or b.is_nan() { F64.nan() } else { value }

@@ -1,6 +1,7 @@
 // A quantity's values in many worlds.
 
 import sorted/numbers
+import ./floats { with_plain_zero }
 import ./graph { Node, has_no_collision }
 import ./histogram { Histogram, between, is_ascending, spanning }
 import ./input { batch_size }
@@ -8,7 +9,6 @@ import ./meaning {
   excluded_count, has_problem, is_conflict_in, is_kept, is_sound, kept_or_excluded, kept_values,
   kept_values_join,
 }
-import ./operation { with_plain_zero }
 import ./problem { Problem, TooRare }
 import ./worlds { Worlds }
 
