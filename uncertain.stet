@@ -124,8 +124,8 @@ pub fn group(name: Str, correlation: F64, inside: Group? = none) -> Group fails 
   claim if succeeds { result.node.term.correlation() == correlation }
   claim if fails problem { problem is :bad_group(refused) and refused.name == name }
 
-  outer = inside?.node else exactly(0).node
-  inner = groups.Group(name, correlation, outer.term.correlation())
+  outer = inside?.node else graph.no_group()
+  inner = groups.GroupDefinition(name, correlation, outer.term.correlation())
   Group { node: graph.node(:group(Frozen.of(inner), outer)) }
 }
 

@@ -1,7 +1,7 @@
 // The expression graph. A node never changes, and is shared by all the formulas that use it.
 
 import sha256 { Sha256 }
-import ./group { Direction, Group }
+import ./group { Direction, GroupDefinition }
 import ./input { Input }
 import ./operation { Binary, Unary }
 
@@ -9,9 +9,9 @@ import ./operation { Binary, Unary }
 pub type Term<Link: Owned> =
   | constant(F64)
   | input(Frozen<Input>)
-  // A group, and the one around it or else the constant 0. Its value is the part of their scores
-  // that all of its members share.
-  | group(Frozen<Group>, Link)
+  // A group, and the one around it or else `no_group()`. Its value is the part of their scores that
+  // all of its members share.
+  | group(Frozen<GroupDefinition>, Link)
   | member(Frozen<Input>, Direction, Link)  // An input that's in a group, and that group.
   | unary(Unary, Link)
   | binary(Binary, Link, Link)
@@ -35,6 +35,10 @@ pub fn node(take term: Term<Frozen<Node>>) -> Frozen<Node> {
   fingerprint = fingerprint_of(term)
   Frozen.of(Node { term, fingerprint })
 }
+
+// Stands for what's around an outermost group. A constant has a correlation of 0, and this one adds
+// nothing to a score, so an outermost group is drawn just as any other is.
+pub fn no_group() -> Frozen<Node> { node(:constant(0.0)) }
 
 // To a proof this is none if the hashing runs out of memory, so a claim needn't assume otherwise.
 fn known_fingerprint(term: Term<Frozen<Node>>) -> Fingerprint? { fingerprint_of(term) }

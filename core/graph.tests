@@ -23,7 +23,7 @@ fn built_on(operands: [Frozen<Node>]) -> List<Frozen<Node>> {
     for operation in Unary.all { all.push(node(:unary(operation, a))) }
     for name in ["", "x", "x;"] {
       for number in [0.0, 5e-324, 0.5] {
-        all.push(node(:group(Frozen.of(Group(name, number, 0)), a)))
+        all.push(node(:group(Frozen.of(GroupDefinition(name, number, 0)), a)))
         for direction in Direction.all {
           all.push(node(:member(Frozen.of(Input(name, :chance(number))), direction, a)))
         }

@@ -12,14 +12,17 @@ import ./floats { with_plain_zero }
 import ./input { Column, batch_size }
 import ./problem { BadGroup, Problem }
 
-pub type Group { pub readonly name: Text, pub readonly correlation: F64 }
+// What a group says of itself. A caller's `Group` is a node of the graph, which has one of these
+// and the group around it.
+pub type GroupDefinition { pub readonly name: Text, pub readonly correlation: F64 }
   claim 0.0 <= @correlation <= 1.0
 
 // Whether a member moves with its group or against it.
 pub type Direction = along | against
 
 // `around` is the correlation of the group that this one is inside, or 0 if there's none.
-pub fn Group.new(name: Str, correlation: F64, around: F64) -> Group fails Problem {
+pub fn GroupDefinition.new(name: Str, correlation: F64, around: F64) -> GroupDefinition
+    fails Problem {
   if not 0.0 <= correlation <= 1.0 {
     fail :bad_group(BadGroup { name, reason: "its correlation must be a number from 0 to 1" })
   }
@@ -30,11 +33,11 @@ pub fn Group.new(name: Str, correlation: F64, around: F64) -> Group fails Proble
   }
 
   // A fingerprint tells -0 from 0, which would make two groups of this one.
-  Group { name, correlation: with_plain_zero(correlation) }
+  GroupDefinition { name, correlation: with_plain_zero(correlation) }
 }
 
 // No input's text begins as this one does, so a group shares nothing with an input of its name.
-pub fn Group.own_seed(self, seed: Int) -> u64 {
+pub fn GroupDefinition.own_seed(self, seed: Int) -> u64 {
   claim never panics
   claim terminates
 
