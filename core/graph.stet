@@ -4,6 +4,7 @@ import sha256 { Sha256 }
 import ./group { Direction, GroupDefinition }
 import ./input { Input }
 import ./operation { Binary, Unary }
+import ./seeds
 
 // One operation, which refers to each of its operands by a Link.
 pub type Term<Link: Owned> =
@@ -100,8 +101,8 @@ pub fn Term.correlation(self) -> F64 {
 // The seed of the random numbers that this operation draws, if it draws any.
 pub fn Term.own_seed(self, seed: Int) -> u64 {
   match self {
-    :input(input) | :member(input, _, _) => input.own_seed(seed)
-    :group(group, _) => group.own_seed(seed)
+    :input(input) | :member(input, _, _) => seeds.of_input(input.name, seed)
+    :group(group, _) => seeds.of_group(group.name, seed)
     :constant(_) | :unary(_, _) | :binary(_, _, _) | :branch(_, _, _) | :given(_, _) => 0
   }
 }

@@ -6,7 +6,6 @@
 // the innermost group that holds both, and its variance there is their correlation.
 
 import random
-import sha256 { Sha256 }
 import ./distribution { Bell, Distribution }
 import ./floats { with_plain_zero }
 import ./input { Column, batch_size }
@@ -34,16 +33,6 @@ pub fn GroupDefinition.new(name: Str, correlation: F64, around: F64) -> GroupDef
 
   // A fingerprint tells -0 from 0, which would make two groups of this one.
   GroupDefinition { name, correlation: with_plain_zero(correlation) }
-}
-
-// No input's text begins as this one does, so a group shares nothing with an input of its name.
-pub fn GroupDefinition.own_seed(self, seed: Int) -> u64 {
-  claim never panics
-  claim terminates
-
-  var hash = Sha256.new()
-  hash.add("group {seed};")
-  hash.digest_with(@name).load_le64(0)
 }
 
 // Returns a standard normal draw for each world of a batch.
