@@ -86,7 +86,7 @@ pub fn draw_until(formula: Frozen<Node>, kept: Int, seed: Int, patience: Int) ->
     invariant values.all(value => not value.is_nan())
 
     // The next world either begins a batch, or has been worked out already.
-    invariant drawn % batch_size == 0 or source.holds(drawn / batch_size)
+    invariant drawn % batch_size == 0 or source.holds(drawn / batch_size, batch_size)
     invariant if has_no_collision(formula) {
       identical(values, kept_values(formula, seed, 0, drawn)) and is_sound(formula, seed, drawn)
     }
