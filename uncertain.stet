@@ -221,10 +221,9 @@ pub fn Event.given(self, condition: Event) -> Event {
 // Draws this many worlds, and returns the quantity's values in those that meet every condition.
 pub fn Quantity.sample(self, worlds: Int = 10_000, seed: Int = 0) -> Samples fails Problem {
   claim if succeeds {
-    result.excluded >= 0 and result.values.size + result.excluded == worlds
+    result.excluded >= 0 and result.kept() + result.excluded == worlds
   }
 
-  claim if succeeds { result.kept() + result.excluded == worlds }
   claim if succeeds and has_no_collision(@node) {
     samples.is_drawn_from(result, @node, seed, worlds)
   }
@@ -234,6 +233,8 @@ pub fn Quantity.sample(self, worlds: Int = 10_000, seed: Int = 0) -> Samples fai
   claim if fails problem and worlds >= 1 and has_no_collision(@node) {
     has_problem(@node, seed, worlds, problem)
   }
+
+  if worlds < 1 { fail :bad_question("a sample must have at least 1 world") }
 
   samples.draw(@node, worlds, seed)
 }
@@ -264,6 +265,14 @@ pub fn Quantity.sample_until(
   claim (fails :bad_question(_)) == (kept < 1 or patience < 1)
   claim if fails problem and kept >= 1 and patience >= 1 and has_no_collision(@node) {
     samples.is_stopped_by(problem, @node, kept, seed, patience)
+  }
+
+  if kept < 1 {
+    fail :bad_question("the number of kept worlds must be at least 1")
+  }
+
+  if patience < 1 {
+    fail :bad_question("a sample's patience must be at least 1 world")
   }
 
   samples.draw_until(@node, kept, seed, patience)

@@ -20,17 +20,17 @@ pub type Samples {
   claim @values.all(value => not identical(value, -0.0))
 
 pub fn draw(formula: Frozen<Node>, count: Int, seed: Int) -> Samples fails Problem {
+  require count >= 1
+
   claim if succeeds {
     result.excluded >= 0 and result.values.size + result.excluded == count
   }
 
-  claim (fails :bad_question(_)) == (count < 1)
+  claim never fails :bad_question(_)
   claim if succeeds and has_no_collision(formula) { is_drawn_from(result, formula, seed, count) }
-  claim if fails problem and count >= 1 and has_no_collision(formula) {
+  claim if fails problem and has_no_collision(formula) {
     has_problem(formula, seed, count, problem)
   }
-
-  if count < 1 { fail :bad_question("a sample must have at least 1 world") }
 
   var source = Worlds.new(formula, seed), values = List<F64>(), drawn = 0
   while drawn < count {
@@ -54,28 +54,22 @@ pub fn draw(formula: Frozen<Node>, count: Int, seed: Int) -> Samples fails Probl
 
 pub fn draw_until(formula: Frozen<Node>, kept: Int, seed: Int, patience: Int) -> Samples
     fails Problem {
+  require kept >= 1, patience >= 1
+
   claim if succeeds {
     result.values.size == kept and 0 <= result.excluded <= Int.max_value() - kept
   }
 
   claim if succeeds { kept + result.excluded <= kept * patience }
   claim if fails :too_rare(rare) { rare.kept < kept and rare.drawn <= kept * patience }
-  claim (fails :bad_question(_)) == (kept < 1 or patience < 1)
+  claim never fails :bad_question(_)
   claim if succeeds and has_no_collision(formula) {
     is_drawn_from(result, formula, seed, kept + result.excluded)
       and goes_on_until(kept + result.excluded, formula, kept, seed, patience)
   }
 
-  claim if fails problem and kept >= 1 and patience >= 1 and has_no_collision(formula) {
+  claim if fails problem and has_no_collision(formula) {
     is_stopped_by(problem, formula, kept, seed, patience)
-  }
-
-  if kept < 1 {
-    fail :bad_question("the number of kept worlds must be at least 1")
-  }
-
-  if patience < 1 {
-    fail :bad_question("a sample's patience must be at least 1 world")
   }
 
   var source = Worlds.new(formula, seed), values = List<F64>()
@@ -203,7 +197,11 @@ pub spec fn with_plain_zeros(values: [F64]) -> [F64] {
 }
 
 // The number of worlds that met every condition.
-pub fn Samples.kept(self) -> Int { @values.size }
+pub fn Samples.kept(self) -> Int {
+  claim result == @values.size
+
+  @values.size
+}
 
 // Returns the lowest value that at least this percent of the kept worlds don't exceed. It's always
 // one that a world had, since a point between two values may be impossible, as it is after a
