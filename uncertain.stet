@@ -101,8 +101,11 @@ pub fn chance(name: Str, probability: F64, member: Membership? = none) -> Event 
 fn input(name: Str, take shape: Distribution, member: Membership?) -> Frozen<Node> fails Problem {
   graph.node(match member {
     none => :input(Frozen.of(inputs.Input(name, shape)))
-    some(place) =>
-      :member(Frozen.of(inputs.Input(name, shape.in_order())), place.direction, place.group.node)
+    some(place) => :member(
+      Frozen.of(inputs.Input(name, shape.with_sorted_list())),
+      place.direction,
+      place.group.node,
+    )
   })
 }
 

@@ -91,7 +91,7 @@ pub fn Distribution.at_score(self, score: F64) -> F64 {
 }
 
 // Returns the same distribution, with any list in the order that `at_score` needs.
-pub fn Distribution.in_order(take self) -> Distribution {
+pub fn Distribution.with_sorted_list(take self) -> Distribution {
   :one_of(choices) = self else return self
 
   // The reciprocal puts -0 before 0, so that nothing is left of the order that they came in.

@@ -7,7 +7,7 @@ fn one_of_each_kind() -> List<Distribution> {
     :normal(Bell { mean: 30, deviation: 5 }),
     :log_normal(Range { low: 10, high: 1000 }),
     :log_normal(Range { low: 1, high: 1.0 + 1e-10 }),
-    Distribution.one_of([30, 10, 20]).in_order(),
+    Distribution.one_of([30, 10, 20]).with_sorted_list(),
     :chance(0.25),
   ]
 }
@@ -55,6 +55,6 @@ test "a chance can be too small to subtract from 1" {
 
 test "a list is put in the same order however it was written" {
   written: List<F64> = each([0.0, 5.0, -0.0, -2.0], [5.0, -0.0, -2.0, 0.0])
-  (_, ordered) = Distribution.one_of(written).in_order().definition()
+  (_, ordered) = Distribution.one_of(written).with_sorted_list().definition()
   expect ordered.map(item => item.bits()) == [-2.0, -0.0, 0.0, 5.0].map(item => item.bits())
 }

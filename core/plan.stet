@@ -20,7 +20,7 @@ pub type Plan {
   pub readonly nodes: ProofOnly<List<Frozen<Node>>>,
 }
   claim @nodes.size == @steps.size
-  claim is_in_order(@steps) and not @steps.is_empty()
+  claim has_operands_first(@steps) and not @steps.is_empty()
   claim every condition in @conditions { condition < @steps.size }
   // No input or group is drawn twice.
   claim has_distinct_names(@steps)
@@ -113,14 +113,14 @@ fn condition_of(step: Step) -> Size? {
 
 // This keeps its own stack, since a total that's built in a loop is as deep as the loop is long.
 fn flatten(root: Frozen<Node>) -> (List<Step>, ProofOnly<List<Frozen<Node>>>) {
-  claim is_in_order(result.0) and not result.0.is_empty() and result.1.size == result.0.size
+  claim has_operands_first(result.0) and not result.0.is_empty() and result.1.size == result.0.size
   claim if has_no_collision(root) { is_flattening(result.0, result.1, root) }
 
   var steps = List<Step>(), positions = Map<Fingerprint, Size>()
   var nodes: ProofOnly<List<Frozen<Node>>> = proof_only([])
   var path: List<Frozen<Node>> = [root]
   while path.pop() is some(node) {
-    invariant is_in_order(steps) and nodes.size == steps.size
+    invariant has_operands_first(steps) and nodes.size == steps.size
     invariant if path.is_empty() {
       is_at(root, nodes, nodes.size - 1)
     } else {
@@ -234,7 +234,7 @@ spec fn has_distinct_names(steps: [Step]) -> Bool {
   }
 }
 
-spec fn is_in_order(steps: [Step]) -> Bool {
+spec fn has_operands_first(steps: [Step]) -> Bool {
   every at, step in steps { reads_below(step, at) }
 }
 
@@ -274,7 +274,9 @@ proof fn first_repeat_is_conflict(
   root: Frozen<Node>,
   name: Name,
 ) {
-  require is_flattening(steps, nodes, root), is_in_order(steps), is_first_repeated(name, steps)
+  require is_flattening(steps, nodes, root),
+    has_operands_first(steps),
+    is_first_repeated(name, steps)
 
   claim has_conflict(root, name)
 
@@ -299,7 +301,7 @@ proof fn repeat_is_conflict(
   i: Int,
   j: Int,
 ) {
-  require is_flattening(steps, nodes, root), is_in_order(steps), 0 <= i < j < steps.size
+  require is_flattening(steps, nodes, root), has_operands_first(steps), 0 <= i < j < steps.size
   require has_distinct_names(steps[..j]), steps[i].name() == name, steps[j].name() == name
 
   claim has_conflict(root, name)

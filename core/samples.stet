@@ -49,7 +49,7 @@ pub fn draw(formula: Frozen<Node>, count: Int, seed: Int) -> Samples fails Probl
   proof kept_or_excluded(formula, seed, count)
   if values.is_empty() { fail :all_excluded(count) }
 
-  Samples { values: in_order(values), excluded: count - values.size }
+  Samples { values: sorted_with_plain_zeros(values), excluded: count - values.size }
 }
 
 pub fn draw_until(formula: Frozen<Node>, kept: Int, seed: Int, patience: Int) -> Samples
@@ -109,7 +109,7 @@ pub fn draw_until(formula: Frozen<Node>, kept: Int, seed: Int, patience: Int) ->
   }
 
   proof kept_or_excluded(formula, seed, drawn)
-  Samples { values: in_order(values), excluded: drawn - kept }
+  Samples { values: sorted_with_plain_zeros(values), excluded: drawn - kept }
 }
 
 // True if these are exactly the formula's first `count` worlds, and nothing is wrong with them.
@@ -120,7 +120,7 @@ pub spec fn is_drawn_from(samples: Samples, formula: Frozen<Node>, seed: Int, co
     // From this, the prover can tell that two such samples are identical.
     and any values: List<F64> {
       identical(values, kept_values(formula, seed, 0, count))
-        and identical(samples.values, in_order(values))
+        and identical(samples.values, sorted_with_plain_zeros(values))
     }
 }
 
@@ -172,7 +172,7 @@ pub spec fn is_stopped_by(
 }
 
 // Sorts the values, and drops the sign of any zero, which would show in a caller's own arithmetic.
-fn in_order(take values: List<F64>) -> List<F64> {
+fn sorted_with_plain_zeros(take values: List<F64>) -> List<F64> {
   claim never panics
   claim terminates
   claim if (old values).all(value => not value.is_nan()) {
