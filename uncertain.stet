@@ -21,6 +21,7 @@ import ./core/meaning { has_problem }
 import ./core/operation { Binary, Unary }
 import ./core/problem
 import ./core/samples
+import ./core/sampling
 
 pub type Problem = problem.Problem
 pub type BadInput = problem.BadInput
@@ -224,11 +225,11 @@ pub fn Event.given(self, condition: Event) -> Event {
 // Draws this many worlds, and returns the quantity's values in those that meet every condition.
 pub fn Quantity.sample(self, worlds: Int = 10_000, seed: Int = 0) -> Samples fails Problem {
   claim if succeeds {
-    result.excluded >= 0 and result.kept() + result.excluded == worlds
+    result.excluded >= 0 and result.kept() == result.values.size == worlds - result.excluded
   }
 
   claim if succeeds and has_no_collision(@node) {
-    samples.is_drawn_from(result, @node, seed, worlds)
+    sampling.is_drawn_from(result, @node, seed, worlds)
   }
 
   // It only fails for a good reason.
@@ -239,7 +240,7 @@ pub fn Quantity.sample(self, worlds: Int = 10_000, seed: Int = 0) -> Samples fai
 
   if worlds < 1 { fail :bad_question("a sample must have at least 1 world") }
 
-  samples.draw(@node, worlds, seed)
+  sampling.draw(@node, worlds, seed)
 }
 
 // Draws worlds until this many meet every condition, and returns the quantity's values in those.
@@ -256,8 +257,8 @@ pub fn Quantity.sample_until(
 
   // It's the seed's first worlds, and it couldn't have stopped any sooner.
   claim if succeeds and has_no_collision(@node) {
-    samples.is_drawn_from(result, @node, seed, kept + result.excluded)
-      and samples.goes_on_until(kept + result.excluded, @node, kept, seed, patience)
+    sampling.is_drawn_from(result, @node, seed, kept + result.excluded)
+      and sampling.goes_on_until(kept + result.excluded, @node, kept, seed, patience)
   }
 
   // No condition, however rare, keeps it drawing for longer than this.
@@ -267,7 +268,7 @@ pub fn Quantity.sample_until(
   // It only fails for a good reason.
   claim (fails :bad_question(_)) == (kept < 1 or patience < 1)
   claim if fails problem and kept >= 1 and patience >= 1 and has_no_collision(@node) {
-    samples.is_stopped_by(problem, @node, kept, seed, patience)
+    sampling.is_stopped_by(problem, @node, kept, seed, patience)
   }
 
   if kept < 1 {
@@ -278,7 +279,7 @@ pub fn Quantity.sample_until(
     fail :bad_question("a sample's patience must be at least 1 world")
   }
 
-  samples.draw_until(@node, kept, seed, patience)
+  sampling.draw_until(@node, kept, seed, patience)
 }
 
 // Asks whether this event's probability is above the threshold, among the worlds that meet every
