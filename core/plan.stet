@@ -1,4 +1,8 @@
 // Flattens a graph into steps, with one step for each distinct node.
+//
+// The terms that the claims use are in plan_terms.stet, and the lemmas are in plan_lemmas.stet.
+
+part plan_terms, plan_lemmas
 
 import ./graph {
   Fingerprint, Name, Node, Term, has_no_collision, height, is_operand, is_part, operand_is_part,
@@ -65,52 +69,6 @@ pub fn Plan.new(root: Frozen<Node>) -> Plan fails Problem {
   plan
 }
 
-// True if the nodes are distinct parts of the formula, the last is all of it, and each step is the
-// same operation as its node, on the same operands.
-pub spec fn is_flattening(steps: [Step], nodes: [Frozen<Node>], root: Frozen<Node>) -> Bool {
-  nodes.size == steps.size
-    and not nodes.is_empty()
-    and identical(nodes[nodes.size - 1], root)
-    and are_distinct(nodes)
-    and every at, node in nodes { is_part(node, root) and stands_for(steps[at], node, nodes) }
-}
-
-pub spec fn stands_for(step: Step, node: Frozen<Node>, nodes: [Frozen<Node>]) -> Bool {
-  match node.term {
-    :constant(value) => step is :constant(same) and identical(same, value)
-    :input(input) => step is :input(same) and identical(same, input)
-    :group(group, a) => step is :group(same, i) and identical(same, group) and is_at(a, nodes, i)
-    :member(input, direction, a) => step is :member(same, way, i)
-      and identical(same, input)
-      and way == direction
-      and is_at(a, nodes, i)
-    :unary(operation, a) => step is :unary(same, i) and same == operation and is_at(a, nodes, i)
-    :binary(operation, a, b) => step is :binary(same, i, j)
-      and same == operation
-      and is_at(a, nodes, i)
-      and is_at(b, nodes, j)
-    :branch(test, a, b) => step is :branch(i, j, k)
-      and is_at(test, nodes, i)
-      and is_at(a, nodes, j)
-      and is_at(b, nodes, k)
-    :given(a, b) => step is :given(i, j) and is_at(a, nodes, i) and is_at(b, nodes, j)
-  }
-}
-
-spec fn is_at(node: Frozen<Node>, nodes: [Frozen<Node>], at: Int) -> Bool {
-  0 <= at < nodes.size and identical(nodes[at], node)
-}
-
-spec fn are_distinct(nodes: [Frozen<Node>]) -> Bool {
-  every j in 0..nodes.size {
-    every i in 0..j { nodes[i].fingerprint != nodes[j].fingerprint }
-  }
-}
-
-fn condition_of(step: Step) -> Size? {
-  if step is :given(_, condition) { condition } else { none }
-}
-
 // This keeps its own stack, since a total that's built in a loop is as deep as the loop is long.
 fn flatten(root: Frozen<Node>) -> (List<Step>, ProofOnly<List<Frozen<Node>>>) {
   claim has_operands_first(result.0) and not result.0.is_empty() and result.1.size == result.0.size
@@ -120,32 +78,8 @@ fn flatten(root: Frozen<Node>) -> (List<Step>, ProofOnly<List<Frozen<Node>>>) {
   var nodes: ProofOnly<List<Frozen<Node>>> = proof_only([])
   var path: List<Frozen<Node>> = [root]
   while path.pop() is some(node) {
-    invariant has_operands_first(steps) and nodes.size == steps.size
-    invariant if path.is_empty() {
-      is_at(root, nodes, nodes.size - 1)
-    } else {
-      identical(path[0], root)
-    }
-
-    invariant every fingerprint, at in positions {
-      at < nodes.size and nodes[at].fingerprint == fingerprint
-    }
-
-    invariant every placed in nodes { is_part(placed, root) and positions.has(placed.fingerprint) }
-    invariant every open in path { is_part(open, root) }
-
-    // The path only leads down, so it's never longer than the formula is deep.
-    invariant every j in 0..path.size {
-      every i in 0..j { height(path[j]) < height(path[i]) }
-    }
-
-    invariant if has_no_collision(root) {
-      are_distinct(nodes) and every open in path { not positions.has(open.fingerprint) }
-    }
-
-    invariant if has_no_collision(root) {
-      every at, placed in nodes { stands_for(steps[at], placed, nodes) }
-    }
+    invariant is_placed(steps, nodes, positions, root)
+    invariant is_open(path, nodes, positions, root)
 
     // Each pass adds a step or goes deeper. The limit here is just that of any list, and it's the
     // invariants that say how far each can really go: one step for each distinct part.
@@ -201,14 +135,7 @@ fn first_repeated_name(steps: [Step]) -> Name? {
 
   var names = Set<Name>()
   for at, step in steps {
-    invariant has_distinct_names(steps[..at])
-    invariant every seen in steps[..at] {
-      if seen.name() is some(known) { names.has(known) }
-    }
-
-    invariant every name in names {
-      any i in 0..at { steps[i].name() == name }
-    }
+    invariant has_distinct_names(steps[..at]) and are_names_of(names, steps, at)
 
     name = step.name() else continue
     if names.has(name) { return name }
@@ -218,137 +145,6 @@ fn first_repeated_name(steps: [Step]) -> Name? {
   none
 }
 
-spec fn is_first_repeated(name: Name, steps: [Step]) -> Bool {
-  any j in 0..steps.size {
-    has_distinct_names(steps[..j])
-      and steps[j].name() == name
-      and any i in 0..j { steps[i].name() == name }
-  }
-}
-
-spec fn has_distinct_names(steps: [Step]) -> Bool {
-  every i in 0..steps.size {
-    every j in 0..i {
-      steps[i].name() is none or steps[i].name() != steps[j].name()
-    }
-  }
-}
-
-spec fn has_operands_first(steps: [Step]) -> Bool {
-  every at, step in steps { reads_below(step, at) }
-}
-
-// True if all of the step's operands come before this position.
-pub spec fn reads_below(step: Step, position: Int) -> Bool {
-  match step {
-    :constant(_) | :input(_) => true
-    :group(_, a) | :member(_, _, a) | :unary(_, a) => a < position
-    :binary(_, a, b) | :given(a, b) => a < position and b < position
-    :branch(test, a, b) => test < position and a < position and b < position
-  }
-}
-
-// A plan's conditions are exactly its formula's.
-pub proof fn has_the_conditions(plan: Plan, root: Frozen<Node>) {
-  require is_flattening(plan.steps, plan.nodes, root)
-
-  claim every at in plan.conditions { is_condition(plan.nodes[at], root) }
-  claim every event: Frozen<Node> {
-    if is_condition(event, root) {
-      any at in plan.conditions { identical(plan.nodes[at], event) }
-    }
-  }
-
-  prove every part: Frozen<Node> {
-    if is_part(part, root) {
-      any node in plan.nodes { identical(node, part) }
-    }
-  } by {
-    has_every_part(plan, root, plan.nodes.size - 1, part)
-  }
-}
-
-proof fn first_repeat_is_conflict(
-  steps: [Step],
-  nodes: [Frozen<Node>],
-  root: Frozen<Node>,
-  name: Name,
-) {
-  require is_flattening(steps, nodes, root),
-    has_operands_first(steps),
-    is_first_repeated(name, steps)
-
-  claim has_conflict(root, name)
-
-  prove every j in 0..steps.size {
-    every i in 0..j {
-      if has_distinct_names(steps[..j]) and steps[i].name() == name and steps[j].name() == name {
-        has_conflict(root, name)
-      }
-    }
-  } by {
-    repeat_is_conflict(steps, nodes, root, name, i, j)
-  }
-}
-
-// Their groups come earlier, where one name means one node. So if these two were made alike, they'd
-// have the same fingerprint.
-proof fn repeat_is_conflict(
-  steps: [Step],
-  nodes: [Frozen<Node>],
-  root: Frozen<Node>,
-  name: Name,
-  i: Int,
-  j: Int,
-) {
-  require is_flattening(steps, nodes, root), has_operands_first(steps), 0 <= i < j < steps.size
-  require has_distinct_names(steps[..j]), steps[i].name() == name, steps[j].name() == name
-
-  claim has_conflict(root, name)
-
-  prove stands_for(steps[i], nodes[i], nodes) and stands_for(steps[j], nodes[j], nodes)
-  prove every a in 0..j {
-    every b in 0..j {
-      if is_same_place(nodes[a], nodes[b]) { identical(nodes[a], nodes[b]) }
-    }
-  }
-
-  prove if are_made_alike(nodes[i], nodes[j]) { identical(nodes[i].term, nodes[j].term) }
-}
-
-proof fn has_no_conflict(plan: Plan, root: Frozen<Node>) {
-  require is_flattening(plan.steps, plan.nodes, root)
-
-  claim every name: Name { not has_conflict(root, name) }
-
-  prove every part: Frozen<Node> {
-    if is_part(part, root) {
-      any node in plan.nodes { identical(node, part) }
-    }
-  } by {
-    has_every_part(plan, root, plan.nodes.size - 1, part)
-  }
-}
-
-proof fn has_every_part(plan: Plan, root: Frozen<Node>, at: Int, part: Frozen<Node>) {
-  require is_flattening(plan.steps, plan.nodes, root), 0 <= at < plan.nodes.size
-  decreases at
-
-  claim if is_part(part, plan.nodes[at]) {
-    any node in plan.nodes { identical(node, part) }
-  }
-
-  match plan.steps[at] {
-    :constant(_) | :input(_) => {}
-    :group(_, a) | :member(_, _, a) | :unary(_, a) => has_every_part(plan, root, a, part)
-    :binary(_, a, b) | :given(a, b) => {
-      has_every_part(plan, root, a, part)
-      has_every_part(plan, root, b, part)
-    }
-    :branch(test, a, b) => {
-      has_every_part(plan, root, test, part)
-      has_every_part(plan, root, a, part)
-      has_every_part(plan, root, b, part)
-    }
-  }
+fn condition_of(step: Step) -> Size? {
+  if step is :given(_, condition) { condition } else { none }
 }
