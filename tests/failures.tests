@@ -1,4 +1,4 @@
-// What a question's failure says, and which one is reported if several things are wrong.
+// When a question fails, what it says, and which failure is reported if several things are wrong.
 
 import uncertain { chance, exactly, uniform }
 import ./helpers { message_of }
@@ -12,6 +12,10 @@ test "a decision checks its threshold, its risk, its budget and then its formula
   expect message_of(() => event.is_more_likely_than(0.5, budget: -1))
     == "a budget must not be negative"
   expect message_of(() => event.is_more_likely_than(1)) == `two different inputs are both named "x"`
+}
+
+test "a sample needs a world" {
+  expect exactly(1).sample(each(0, -1, Int.min_value())) fails :bad_question(_)
 }
 
 test "a sample checks its numbers in order, and before its formula" {
@@ -45,4 +49,12 @@ test "an undefined value is only reported from a world that's drawn and kept" {
 
   decision = undefined.is_below(0.0).is_more_likely_than(1)
   expect decision.answer == :no and decision.drawn() == 0
+}
+
+test "a failure names the first world that's undefined" {
+  root = uniform("x", -1, 999).sqrt()
+  var first = 0
+  _ = root.sample() catch :undefined_in_world(world) { first = world }
+  expect first > 64 and root.sample(first).values.size == first
+  expect root.sample(first + 1) fails :undefined_in_world(_)
 }

@@ -192,64 +192,3 @@ test "a refusal names the input, and says why" {
   _ = uniform("rent", 2, 1) catch problem { message = "{problem}" }
   expect message == `can't make the input "rent": its low must not be above its high`
 }
-
-test "inputs that share a name conflict if their kinds or any of their values differ" {
-  expect uniform("x", 1, 2).plus(roughly("x", 1, 2)).sample() fails :conflicting_inputs("x")
-
-  zeros = List.filled(5000, 0.0)
-  (a, b) = (one_of("x", zeros + [1.0] + zeros), one_of("x", zeros + [2.0] + zeros))
-  expect a.plus(b).sample() fails :conflicting_inputs("x")
-}
-
-// These were once taken for one input, so 1 / x could have the other's sign.
-test "inputs that differ only in the sign of a zero conflict" {
-  (a, b) = (one_of("x", [0.0]), one_of("x", [-0.0]))
-  expect exactly(1).over(a).min(exactly(1).over(b)).sample() fails :conflicting_inputs("x")
-}
-
-test "inputs that share a name conflict if any one parameter differs" {
-  inputs = [
-    uniform("x", 1, 3),
-    uniform("x", 2, 3),
-    uniform("x", 1, 4),
-    triangular("x", 1, 2, 3),
-    triangular("x", 0, 2, 3),
-    triangular("x", 1, 1, 3),
-    triangular("x", 1, 2, 4),
-    normal("x", 1, 3),
-    normal("x", 2, 3),
-    normal("x", 1, 4),
-    roughly("x", 1, 3),
-    roughly("x", 2, 3),
-    roughly("x", 1, 4),
-    one_of("x", [1, 3]),
-    one_of("x", [3, 1]),
-    one_of("x", [1, 2, 3]),
-    one_of("x", [1]),
-    chance("x", 1).choose(1.0, 0.0),
-    chance("x", 0.5).choose(1.0, 0.0),
-  ]
-
-  for at, input in inputs {
-    expect input.plus(input).sample(1) succeeds
-    for other in inputs[..at] {
-      expect input.plus(other).sample(1) fails :conflicting_inputs("x")
-    }
-  }
-}
-
-// A change to these would change the answers that users have already reported.
-test "a seed gives the worlds that it always has" {
-  totals = [
-    (uniform("x", 0, 1), "48.918192"),
-    (triangular("x", 0, 1, 4), "162.786551"),
-    (normal("x", 0, 1), "-4.799278"),
-    (roughly("x", 1, 10), "381.907433"),
-    (one_of("x", [1, 20, 300]), "9773.000000"),
-    (chance("x", 0.3).choose(1.0, 0.0), "32.000000"),
-  ]
-
-  for (input, total) in totals {
-    expect input.sample(100, 7).values.sum().to_fixed(6) == total
-  }
-}

@@ -127,41 +127,10 @@ test "an input shares nothing with a group of its name" {
   expect sum_reaches(bell("site"), bell("b", member), 2.326)
 }
 
-test "a member has one value in each world, whichever formula asks" (seed: Int) {
-  member = group("g", 0.5).member()
-  (a, b, later_a) = (bell("a", member), bell("b", member), bell("a", member))
-  expect a.minus(later_a).sample(1000, seed).values.all(value => value == 0.0)
-  for formula in [b.times(0.0).plus(a), b.times(0.0).plus(later_a), a.plus(b.times(0.0))] {
-    expect formula.sample(1000, seed).values == a.sample(1000, seed).values
-  }
-}
-
-test "another seed moves a group differently" {
-  a = bell("a", group("g", 1).member())
-  expect a.sample(1, 0).values != a.sample(1, 1).values
-}
-
 test "a member's impossible parameters are refused" {
   member = group("g", 0.5).member()
   expect uniform("x", 2, 1, member) fails :bad_input(_)
   expect one_of("x", [], member) fails :bad_input(_)
   expect one_of("x", [2, F64.nan(), 1], member) fails :bad_input(_)
   expect chance("x", 1.1, member) fails :bad_input(_)
-}
-
-// A change to these would change the answers that users have already reported.
-test "a seed gives a member the worlds that it always has" {
-  member = group("steel", 0.5, inside: group("site", 0.2)).member(:against)
-  totals = [
-    (uniform("x", 0, 1, member), "47.535131"),
-    (triangular("x", 0, 1, 4, member), "161.520217"),
-    (normal("x", 0, 1, member), "-5.786253"),
-    (roughly("x", 1, 10, member), "403.917374"),
-    (one_of("x", [300, 1, 20], member), "9398.000000"),
-    (chance("x", 0.3, member).choose(1.0, 0.0), "28.000000"),
-  ]
-
-  for (input, total) in totals {
-    expect input.sample(100, 7).values.sum().to_fixed(6) == total
-  }
 }

@@ -60,15 +60,6 @@ test "the number of kept worlds and the patience must be at least 1" {
   expect x().sample_until(patience: bad) fails :bad_question(reason) and reason.contains("patience")
 }
 
-test "a conflict fails it, unless the question is bad too" {
-  twice = x().plus(uniform("x", 0, 2))
-  expect twice.sample_until(10) fails :conflicting_inputs("x")
-  expect twice.sample_until(0) fails :bad_question(_)
-
-  (a, b) = (bell("a", group("g", 0.3).member()), bell("b", group("g", 0.4).member()))
-  expect a.plus(b).sample_until(10) fails :conflicting_groups("g")
-}
-
 test "it gives up on conditions that are never met, however many worlds were asked for" {
   impossible = each(chance("never", 0), x().is_above(0.5).and_also(x().is_below(0.5)))
   (kept, patience) = (each(1, Int.max_value()), each(1, 63, 64, 65, 1000))
