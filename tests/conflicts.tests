@@ -56,7 +56,7 @@ test "inputs that share a name conflict if any one parameter differs" {
   }
 }
 
-// These were once taken for one input, so 1 / x could have the other's sign.
+// No operation tells these apart, but parameters are compared as they were written.
 test "inputs that differ only in the sign of a zero conflict" {
   (a, b) = (one_of("x", [0.0]), one_of("x", [-0.0]))
   expect exactly(1).over(a).min(exactly(1).over(b)).sample() fails :conflicting_inputs("x")

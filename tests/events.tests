@@ -1,7 +1,5 @@
 import uncertain { Event, chance, exactly, one_of, uniform }
-import ./helpers { is_always }
-
-fn always_happens(event: Event) -> Bool { is_always(event.choose(1.0, 0.0), 1) }
+import ./helpers { always_happens, is_always }
 
 fn certainly(happens: Bool) -> Event {
   exactly(0).is_below(if happens { 1.0 } else { 0.0 })

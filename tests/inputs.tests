@@ -1,5 +1,6 @@
-import uncertain { Membership, Quantity }
+import uncertain { Direction, Membership, Quantity }
 import uncertain { chance, exactly, group, normal, one_of, roughly, triangular, uniform }
+import ./helpers { always_happens, message_of }
 
 // An input keeps its distribution in each of these.
 fn places() -> List<Membership?> {
@@ -109,7 +110,14 @@ test "an input with no spread is exact" {
     one_of("x", [0.1], place),
   ]
 
-  for input in inputs { expect input.sample(100).values.all(x => x == 0.1) }
+  for input in inputs { expect input.sample(1000).values.all(x => x == 0.1) }
+}
+
+test "what's certain stays so, even at the most extreme of a million scores" {
+  member = group("g", 0.5).member(each(Direction.all))
+  expect always_happens(chance("x", 0, member).negated(), 1_000_000)
+  expect always_happens(chance("x", 1, member), 1_000_000)
+  expect always_happens(uniform("x", 5, 5, member).is_exactly(5.0), 1_000_000)
 }
 
 test "a rough input is in its range even if its ends differ only by rounding" {
@@ -175,6 +183,8 @@ test "impossible parameters are refused" {
   expect roughly("x", 0, 1, place) fails :bad_input(_)
   expect roughly("x", 2, 1, place) fails :bad_input(_)
   expect one_of("x", [], place) fails :bad_input(_)
+  expect one_of("x", [2, F64.nan(), 1], place) fails :bad_input(_)
+  expect chance("x", 1.1, place) fails :bad_input(_)
 }
 
 test "parameters must be finite" {
@@ -188,7 +198,6 @@ test "parameters must be finite" {
 }
 
 test "a refusal names the input, and says why" {
-  var message = ""
-  _ = uniform("rent", 2, 1) catch problem { message = "{problem}" }
-  expect message == `can't make the input "rent": its low must not be above its high`
+  expect message_of(() => uniform("rent", 2, 1))
+    == `can't make the input "rent": its low must not be above its high`
 }

@@ -27,7 +27,7 @@ test "the overruns of tasks in a group come together" {
   expect total.is_at_most(2450.0).is_more_likely_than(0.9).answer == :no
 }
 
-test "tasks in no group get the answer that they always have" {
+test "the overruns of tasks in no group cancel out" {
   expect "{twenty_tasks(none).is_at_most(2450.0).is_more_likely_than(0.9)}"
     == "yes (happened: 126, did not: 2, excluded: 0)"
 }
@@ -105,32 +105,8 @@ test "values that aren't on a bell curve have the correlations that README.md gi
   expect has_correlation(a.choose(1.0, 0.0), b.choose(1.0, 0.0), 0.25)
 }
 
-test "what's certain stays so in a group" {
-  member = group("g", 0.5).member(each(Direction.all))
-  expect always_happens(chance("x", 0, member).negated(), million)
-  expect always_happens(chance("x", 1, member), million)
-  expect always_happens(uniform("x", 5, 5, member).is_exactly(5.0), million)
-
-  others = [
-    triangular("x", 0.1, 0.1, 0.1, member),
-    normal("x", 0.1, 0, member),
-    roughly("x", 0.1, 0.1, member),
-    one_of("x", [0.1], member),
-  ]
-
-  for input in others { expect always_happens(input.is_exactly(0.1), 1000) }
-}
-
 test "an input shares nothing with a group of its name" {
   member = group("site", 0.5).member()
   expect sum_reaches(bell("site", member), bell("b", member), 2.849)
   expect sum_reaches(bell("site"), bell("b", member), 2.326)
-}
-
-test "a member's impossible parameters are refused" {
-  member = group("g", 0.5).member()
-  expect uniform("x", 2, 1, member) fails :bad_input(_)
-  expect one_of("x", [], member) fails :bad_input(_)
-  expect one_of("x", [2, F64.nan(), 1], member) fails :bad_input(_)
-  expect chance("x", 1.1, member) fails :bad_input(_)
 }

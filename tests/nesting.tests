@@ -22,7 +22,7 @@ test "groups can be nested deeper than the stack" {
   expect always_happens(bell("a", innermost.member()).is_exactly(bell("b", outermost.member())), 64)
 }
 
-// A plain model, which knows the ticket's rule and nothing of how scores are drawn
+// A plain model, which knows the rule of the innermost group and nothing of how scores are drawn
 
 type Slot = Int where 0 <= it < 6
 type Quarters = Int where 0 <= it <= 4

@@ -5,11 +5,9 @@ import ./helpers { bell, message_of }
 
 fn x() -> Quantity { uniform("x", 0, 1) }
 
-// This compares bits, so that it tells 0 from -0.
 fn is_plain_sample(samples: Samples, quantity: Quantity, worlds: Int) -> Bool {
   plain = quantity.sample(worlds)
-  samples.excluded == plain.excluded
-    and samples.values.map(value => value.bits()) == plain.values.map(value => value.bits())
+  samples.excluded == plain.excluded and samples.values == plain.values
 }
 
 test "a rare condition keeps 10,000 worlds from seed 0 by default" {
