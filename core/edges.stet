@@ -145,7 +145,7 @@ fn WholeEnds.round_point(self, part: Int, whole: Int) -> F64? {
 
 // Returns `whole` times the point, in the ends' units, or none if a float might not hold that
 // exactly. This is why the ends need fewer digits when there are many bins.
-fn WholeEnds.weighted_sum(self, part: Int, whole: Int) -> Whole? {
+fn WholeEnds.weighted_sum(self, part: Int, whole: Int) -> Int? {
   proved require 1 <= part < whole
 
   if whole > exact_limit / max(max(@start.abs(), @end.abs()), 1) { return none }
