@@ -1,5 +1,4 @@
-// A seed fixes every input's value in every world, whichever formula asks and however many it
-// draws.
+// A seed fixes every input's value in every world, whichever formula or question asks.
 
 import uncertain { chance, group, normal, one_of, roughly, triangular, uniform }
 import ./helpers { bell }
