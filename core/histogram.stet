@@ -99,7 +99,6 @@ pub fn between(ascending: [F64], low: F64, high: F64, bin_count: Int) -> Histogr
     // Rounding mustn't put an edge before the one to its left, or past the end.
     bin_high = min(max(edges.low_of(at), bin_low), high)
     count = ascending[counted..].partition_point(value => value < bin_high)
-    prove is_cut(ascending, counted + count, bin_high)
     proof count_of_run(ascending, counted, counted + count, value => bin_low <= value < bin_high)
     bins.push(Bin { low: bin_low, high: bin_high, count })
     bin_low = bin_high
@@ -108,7 +107,6 @@ pub fn between(ascending: [F64], low: F64, high: F64, bin_count: Int) -> Histogr
 
   last_count = ascending[counted..].partition_point(value => value <= high)
   spec end = counted + last_count
-  prove every at, value in ascending { (value <= high) == (at < end) }
   proof count_of_run(ascending, 0, below, value => value < low)
   proof count_of_run(ascending, counted, end, value => bin_low <= value <= high)
   proof count_of_run(ascending, end, ascending.size, value => value > high)

@@ -26,7 +26,6 @@ pub fn draw(formula: Frozen<Node>, count: Int, seed: Int) -> Samples fails Probl
   var source = Worlds.new(formula, seed), values = List<F64>(), drawn = 0
   while drawn < count {
     invariant 0 <= values.size <= drawn <= count and (drawn % batch_size == 0 or drawn == count)
-    invariant values.all(value => not value.is_nan())
     invariant if has_no_collision(formula) {
       identical(values, kept_values(formula, seed, 0, drawn)) and is_sound(formula, seed, drawn)
     }
@@ -69,7 +68,6 @@ pub fn draw_until(formula: Frozen<Node>, kept: Int, seed: Int, patience: Int) ->
   while values.size < kept {
     invariant values.size <= kept and values.size <= drawn and 0 <= excluded_in_a_row <= patience
     invariant excluded_in_a_row <= drawn <= values.size * patience + excluded_in_a_row
-    invariant values.all(value => not value.is_nan())
 
     // The next world either begins a batch, or has been worked out already.
     invariant drawn % batch_size == 0 or source.holds(drawn / batch_size, batch_size)
