@@ -27,14 +27,17 @@ type Whole = Int where -exact_limit <= it <= exact_limit
 type Short = Int where -1_000_000_000_000_000 < it < 1_000_000_000_000_000
 
 pub fn Edges.new(low: F64, high: F64, bin_count: Int) -> Edges {
-  proved require low.is_finite() and high.is_finite()
+  proved require low.is_finite() and high.is_finite() and bin_count >= 1
 
   // One bin meets no other, so it needn't wait for a search.
   if bin_count == 1 {
     return Edges { low, high, bin_count, by_places: none, by_digits: none }
   }
 
-  (by_places, by_digits) = (ends_by_places(low, high), ends_by_digits(low, high, bin_count))
+  // No edge has a larger `whole` than the first, so a way that serves that one serves them all.
+  by_places = ends_by_places(low, high)
+  serves_all = by_places is some(ends) and ends.nearest_point(1, bin_count) is not none
+  by_digits = if serves_all { none } else { ends_by_digits(low, high, bin_count) }
   Edges { low, high, bin_count, by_places, by_digits }
 }
 
@@ -54,6 +57,9 @@ pub fn Edges.low_of(self, at: Int) -> F64 {
 }
 
 // The ends as whole numbers
+
+// Neither search covers the other. The first takes some ends of 16 digits, and the second takes any
+// power of ten.
 
 // Counts the ends in ones, tenths, hundredths and so on, with as few places as will do. So 0.5 and
 // 300 are 5 and 3,000 tenths. Returns none if that takes too many digits.
